@@ -1,0 +1,43 @@
+import clock { FakeRandom }
+import system { FakeDisk, FakeStdout }
+
+with Fs, Disk, FileInfo, FileControl = FakeDisk.new(),
+  Random = FakeRandom.new(),
+  Stdout, Console = FakeStdout.new()
+
+// Forwards `text` as a first attempt, and returns the spool as the second attempt finds it.
+fn after_crash(text: Str) -> Spool {
+  var sent = Spool.create(".")
+  forward(edit sent, text)
+  sent.rewind()
+  sent
+}
+
+test "only the continuation is forwarded, wherever the pieces are cut" {
+  var sent = after_crash("abcd")
+  cut = each(0..=7)
+  forward(edit sent, "abcdefg".bytes[..cut])
+  forward(edit sent, "abcdefg".bytes[cut..])
+  check_complete(sent)
+  expect Stdout.out == "abcdefg".bytes
+}
+
+test "a mismatch has the offset of the first byte that differs, and forwards nothing" {
+  var sent = after_crash("abcdef")
+  forward(edit sent, "ab")
+  expect forward(edit sent, "cdXYgh") fails Mismatch.differs(4)
+  expect Stdout.out == "abcdef".bytes
+}
+
+test "an output that's shorter than what was forwarded is a mismatch" {
+  var sent = after_crash("abcd")
+  forward(edit sent, "abc")
+  expect check_complete(sent) fails Mismatch.ends_early(3)
+}
+
+test "nothing is forwarded if the spool can't be read" {
+  var sent = after_crash("ab")
+  Disk.read_at.answer_next(:failed(:other))
+  expect forward(edit sent, "abcd") fails OutputError.unreadable_spool(_)
+  expect Stdout.out == "ab".bytes
+}
