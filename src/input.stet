@@ -1,0 +1,66 @@
+// Standard input, which each attempt reads from its first byte: out of the spool at first, and then
+// as it arrives.
+import io
+import system
+import ./spool { Spool }
+
+const max_piece_bytes = 64 * 1024
+
+// The end is remembered, because a terminal or a growing file may have more to read after it.
+pub type Input { pub readonly spool: Spool, pub readonly has_ended: Bool = false }
+
+pub type InputError =
+  | unreadable_spool(io.Error)
+  | unwritable_spool(io.Error)
+  | unreadable(system.FsError)
+  | canceled
+
+pub fn Input.create(spool_folder: Path) -> Input { Input { spool: Spool.create(spool_folder) } }
+
+pub fn Input.rewind(edit self) {
+  claim @spool.position == 0 and @spool.stream == old @spool.stream
+  claim @has_ended == old @has_ended
+
+  @spool.rewind()
+}
+
+// Returns the current attempt's next bytes, or none at the end of the input. A cancel loses
+// nothing.
+pub fn Input.next(edit self) -> List<u8>? {
+  spec start = old @spool.position
+  spec earlier = old @spool.stream
+
+  // An attempt gets the stream's bytes in order, with no gap.
+  claim if succeeds and result is some(piece) and io.holds(@spool.file.name, earlier) {
+    piece == @spool.stream[start..@spool.position]
+  }
+
+  // The stream only grows, by exactly what was read, and not after its end.
+  claim Stdin.read.calls.size <= if old @has_ended { 0 } else { 1 }
+  claim if succeeds and last Stdin.read returned :ok(piece) { @spool.stream == earlier + piece }
+  claim if not Stdin.read returned :ok(_) { @spool.stream == earlier }
+
+  // An attempt is only told of the end once it has had every byte of an input that really ended.
+  claim if succeeds and result is none { @has_ended and start == @spool.stream.size }
+  claim @has_ended == (old @has_ended or Stdin.read returned :closed)
+
+  if @spool.backlog() > 0 {
+    count = min(@spool.backlog(), max_piece_bytes)
+    return @spool.replay(count) catch e { fail InputError.unreadable_spool(e) }
+  }
+
+  if @has_ended { return none }
+  match Stdin.read(max_piece_bytes) {
+    :ok(piece) => {
+      @spool.extend(piece) catch e { fail InputError.unwritable_spool(e) }
+      piece
+    }
+    :closed => {
+      @has_ended = true
+      none
+    }
+    :failed(reason) => fail InputError.unreadable(reason)
+    :malformed => fail InputError.unreadable(:other)
+    :timed_out | :canceled => fail InputError.canceled
+  }
+}
