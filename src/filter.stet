@@ -1,0 +1,122 @@
+// One running copy of the user's command, and the pipes that lead to it.
+import exec
+import net
+import system
+import tasks
+
+const max_piece_bytes = 64 * 1024
+
+// How long a filter has to clean up, between SIGTERM and SIGKILL.
+pub const grace = 2s
+
+// `input_reader` is a copy of the filter's own end of its input. What's left in it afterward tells
+// exactly how much the filter read. It also means that a filter that closes its input looks like
+// one that has paused: writes wait, and never fail.
+pub type Filter {
+  child: exec.Child,
+  input_reader: net.Conn,
+  input_writer: net.Conn,
+  output: net.ConnId,
+}
+
+pub type Ending = exited(Int) | killed(Int)
+pub type StartError = not_runnable | failed(system.FsError)
+pub type PipeError = canceled | broken
+
+pub fn Filter.start(command: exec.Command) -> Filter {
+  (input_reader, input_writer) = match Exec.pipe() {
+    :ok(reader, writer) => (reader, writer)
+    :failed(reason) => fail StartError.failed(reason)
+  }
+
+  options = exec.Start {
+    input: :conn(input_reader.id()),
+    output: :pipe,
+    error: :inherit,
+    passes_inherited_fds: true,
+    // A group of its own lets us kill what it starts. With only a group, it would be suspended for
+    // good if it touched the terminal, but in a session it gets an error.
+    group: :new_session,
+  }
+
+  child = match exec.start(command, options) {
+    :started(started) => started
+    :not_runnable => fail StartError.not_runnable
+    :failed(reason) => fail StartError.failed(reason)
+  }
+
+  // This keeps its group's id valid after it ends, and lets several tasks ask how it ended.
+  Exec.defer_reaping(child, true)
+  output = Exec.stream(child, :output) else panic("the output is a pipe")
+  Filter { child, input_reader, input_writer, output }
+}
+
+// Returns how many bytes went into the pipe, which is all of them unless the task is canceled.
+pub fn Filter.write(self, bytes: [u8]) -> Int { net.write_counted(@input_writer, bytes, forever).1 }
+
+pub fn Filter.close_input(self) { Net.close(@input_writer) }
+
+// Returns its next output, or none at the end. After a success that's when the pipe closes, as in
+// any pipeline. After a crash it's when the pipe is empty, as a stray process may hold it open.
+pub fn Filter.read(self) -> List<u8>? {
+  var piece = List<u8>()
+  (outcome, _) =
+    tasks.race(() => Net.read(@output, edit piece, max_piece_bytes), () => @wait_for_crash())
+  match outcome {
+    :ok(_) => return piece
+    :closed => return none
+    :malformed => fail PipeError.broken
+    :timed_out | :canceled => if tasks.is_canceled() { fail PipeError.canceled }
+  }
+
+  match Net.read_some(@output, edit piece, max_piece_bytes) {
+    :ok(0) | :closed => none
+    :ok(_) => piece
+    :broken => fail PipeError.broken
+  }
+}
+
+// Waits for it to end, or returns none if the task is canceled. If it crashed, the processes that
+// it started are killed, so that none runs beside the next attempt.
+pub fn Filter.wait(self) -> Ending? {
+  ending: Ending = match exec.wait_for_end(@child) {
+    :exited(code) => :exited(code)
+    :killed(signal) => :killed(signal)
+    :timed_out => return none
+    :gone => panic("the filter is only reaped by finish or stop")
+  }
+
+  // This only fails if nothing is left that we're able to kill.
+  if ending != :exited(0) { _ = Exec.signal(@child, :kill, true) }
+  ending
+}
+
+// Returns only if it crashes, or the task is canceled.
+pub fn Filter.wait_for_crash(self) {
+  if @wait() is some(:exited(0)) { _ = tasks.sleep(forever) }
+}
+
+// Releases a filter that has ended, and returns how many bytes it left unread.
+pub fn Filter.finish(take self) -> Int {
+  Exec.defer_reaping(@child, false)
+  _ = as_cleanup(() => exec.wait_for_end(@child))
+  @count_unread()
+}
+
+// Ends a filter that may still be running, and returns how many bytes it left unread.
+pub fn Filter.stop(take self) -> Int {
+  // Its input stays open until it's dead, or it could take a part of the stream for the whole.
+  claim before Filter.close_input(_) { exec.stop returned _ }
+
+  _ = exec.stop(@child, :term, grace)
+  @count_unread()
+}
+
+// With no writer left, these reads don't wait.
+fn Filter.count_unread(self) -> Int {
+  @close_input()
+  Net.close(@output)
+  var unread = List<u8>()
+  while Net.read_some(@input_reader, edit unread, max_piece_bytes) is :ok(count) and count > 0 {}
+  unread.size
+}
