@@ -1,0 +1,113 @@
+// One attempt: a filter is fed its input while its output is checked and forwarded. The two
+// directions run in separate tasks, so that neither can hold up the other.
+import exec
+import tasks
+import ./filter { Ending, Filter, PipeError }
+import ./input { Input, InputError }
+import ./output { Mismatch, OutputError }
+import ./spool { Spool }
+
+// What outlasts an attempt: the input so far, and the output that has been forwarded.
+pub type Streams { feeder: Feeder, sent: Spool }
+
+// The feeding task's state. `bytes_fed` and `error` are about the current attempt.
+type Feeder { input: Input, bytes_fed: Int = 0, error: InputError? = none }
+
+pub type Outcome =
+  | ended(Ending)
+  | mismatch(Mismatch)
+  | input_failed(InputError)
+  | output_failed(OutputError)
+  | pipe_failed(PipeError)
+
+// Where an attempt stopped: how much the filter read, how much of its output was taken, and how
+// much of that was new.
+pub data Report { outcome: Outcome, bytes_read: Int, bytes_written: Int, bytes_new: Int }
+
+pub fn Streams.create(spool_folder: Path) -> Streams {
+  Streams { feeder: Feeder { input: Input.create(spool_folder) }, sent: Spool.create(spool_folder) }
+}
+
+// Fails only if the filter can't be started.
+pub fn Streams.attempt(edit self, command: exec.Command) -> Report {
+  @feeder.rewind()
+  @sent.rewind()
+  already_sent = @sent.size
+
+  running = Filter.start(command)
+  relayed = tasks.cancel_when_with(
+    edit @feeder,
+    () => relay(running, edit @sent),
+    (edit feeder) => feeder.run(running),
+  )
+
+  outcome: Outcome = if @feeder.error is some(e) { :input_failed(e) } else { relayed }
+  unread = if outcome is :ended(_) { running.finish() } else { running.stop() }
+  Report {
+    outcome,
+    bytes_read: @feeder.bytes_fed - unread,
+    bytes_written: @sent.position,
+    bytes_new: @sent.size - already_sent,
+  }
+}
+
+// Forwards the filter's output, and then waits for it to end.
+fn relay(running: Filter, edit sent: Spool) -> Outcome {
+  // A success means that the attempt's output was read to its end, and covers all that went out.
+  claim if result is :ended(:exited(0)) {
+    last Filter.read returned none and sent.position == sent.stream.size
+  }
+
+  {
+    while running.read() is some(piece) { output.forward(edit sent, piece) }
+    ending = running.wait() else fail PipeError.canceled
+    if ending == :exited(0) { output.check_complete(sent) }
+    Outcome.ended(ending)
+  } catch e {
+    match e {
+      Mismatch(mismatch) => :mismatch(mismatch)
+      OutputError(error) => :output_failed(error)
+      PipeError(error) => :pipe_failed(error)
+    }
+  }
+}
+
+fn Feeder.rewind(edit self) {
+  @input.rewind()
+  @bytes_fed = 0
+  @error = none
+}
+
+// Returning cancels the relay, so this only returns early if the input fails.
+fn Feeder.run(edit self, running: Filter) {
+  // A slow reader may keep the relay going long after a crash, and input can wait until then.
+  tasks.cancel_when(() => @feed(running), () => running.wait_for_crash()) catch e {
+    if e is not :canceled {
+      @error = e
+      return
+    }
+  }
+
+  running.wait_for_crash()
+  _ = tasks.sleep(forever)
+}
+
+// Input is read only as fast as the filter takes it.
+fn Feeder.feed(edit self, running: Filter) {
+  // Each piece goes to the filter in order, and the filter's input only ends when ours has.
+  claim before Filter.write(_, bytes) { last Input.next returned some(piece) and bytes == piece }
+  claim before Input.next(_) { Input.next.calls.size == Filter.write.calls.size }
+  claim before Input.next(_) {
+    every Filter.write(_, bytes) returned count { count >= bytes.size }
+  }
+
+  claim before Filter.close_input(_) { last Input.next returned none }
+
+  while @input.next() is some(piece) {
+    count = running.write(piece)
+    @bytes_fed += count
+    if count < piece.size { fail InputError.canceled }
+  }
+
+  running.close_input()
+}

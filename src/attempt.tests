@@ -1,0 +1,52 @@
+import clock { FakeRandom }
+import exec { FakeExec, FakeStreams, Script, ScriptStep, Scripts }
+import system { FakeDisk, FakeStdin, FakeStdout }
+
+with Fs, Disk, FileInfo, FileControl = FakeDisk.new(),
+  Random = FakeRandom.new(),
+  Stdin = FakeStdin.new("abc"),
+  Stdout, Console = FakeStdout.new(),
+  Exec, Scripts = FakeExec.new(),
+  Net = FakeStreams.new()
+
+fn Streams.play(edit self, steps: List<ScriptStep>, code: Int = 0) -> Report {
+  Exec.register_once("convert", Script { steps, code })
+  @attempt(exec.any_program("convert"))
+}
+
+test "a second attempt gets the whole input, and only its continuation is forwarded" {
+  Stdin.after(1m, "def")
+  var streams = Streams.create(".")
+  expect streams.play([:read_until("c"), :stdout("ABC")], code: 1)
+    == Report { outcome: :ended(:exited(1)), bytes_read: 3, bytes_written: 3, bytes_new: 3 }
+  expect streams.play([:read_to_end, :stdout("ABCDEFG")])
+    == Report { outcome: :ended(:exited(0)), bytes_read: 6, bytes_written: 7, bytes_new: 4 }
+  expect Exec.stdin_of(1) == "abcdef" and Stdout.out == "ABCDEFG".bytes
+}
+
+test "a filter that writes something else is stopped" {
+  var streams = Streams.create(".")
+  _ = streams.play([:stdout("ABC")], code: 1)
+  expect streams.play([:stdout("AXCD"), :sleep(1h)]).outcome == :mismatch(:differs(1))
+  expect Stdout.out == "ABC".bytes and Exec.signals.has(:term)
+}
+
+test "a shorter output is a mismatch after a success, but not after a crash" {
+  var streams = Streams.create(".")
+  _ = streams.play([:stdout("ABC")], code: 1)
+  expect streams.play([:stdout("A")], code: 1).outcome == :ended(:exited(1))
+  expect streams.play([:stdout("AB")]).outcome == :mismatch(:ends_early(2))
+}
+
+test "a filter can succeed while the input is silent" {
+  Stdin.stays_open = true
+  var streams = Streams.create(".")
+  expect streams.play([:read_until("b"), :stdout("AB")]).outcome == :ended(:exited(0))
+}
+
+test "a filter doesn't see the end of an input that failed" {
+  Stdin.read.answer_next(:failed(:other))
+  var streams = Streams.create(".")
+  expect streams.play([:read_to_end, :stdout("done")]).outcome == :input_failed(:unreadable(:other))
+  expect Stdout.out.is_empty()
+}
