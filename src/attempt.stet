@@ -20,7 +20,7 @@ pub type Outcome =
   | output_failed(OutputError)
   | pipe_failed(PipeError)
 
-// Where an attempt stopped: how much the filter read, how much of its output was taken, and how
+// Where an attempt stopped: how much the filter read, how much of its output was accepted, and how
 // much of that was new.
 pub data Report { outcome: Outcome, bytes_read: Int, bytes_written: Int, bytes_new: Int }
 
@@ -46,7 +46,7 @@ pub fn Streams.attempt(edit self, command: exec.Command) -> Report {
   Report {
     outcome,
     bytes_read: @feeder.bytes_fed - unread,
-    bytes_written: @sent.position,
+    bytes_written: if outcome is :mismatch(:differs(offset)) { offset } else { @sent.position },
     bytes_new: @sent.size - already_sent,
   }
 }

@@ -4,15 +4,18 @@ import exec
 import io
 import ./attempt { Streams }
 import ./report
+import ./retry
 
 // Runs a filter in a pipeline, and runs it again on the same input if it crashes.
 data Options {
-  spool_dir: cli.File?,  // where to keep the spool (default: $TMPDIR or /tmp)
+  attempts: retry.Attempts = 3,  // how many times to run the filter, at most
+  spool_dir: cli.File?,          // where to keep the spool (default: $TMPDIR or /tmp)
   program: cli.Setting,
   arguments: cli.Rest,
 }
 
 Options is cli.Cli {
+  attempts as "-n --attempts N"
   spool_dir as "-d --spool-dir DIR"
   program as "PROGRAM"
   arguments as "ARG"
@@ -31,7 +34,9 @@ fn main() -> u8 {
   }
 
   command = exec.any_program(options.program.setting(), options.arguments.texts())
-  last = streams.attempt(command) catch e { return report.start_failure(options.program.text(), e) }
-  report.say(report.attempt_line(1, last))
-  report.exit_code(last.outcome)
+  outcome = retry.run(edit streams, command, options.attempts) catch e {
+    return report.start_failure(options.program.text(), e)
+  }
+
+  report.exit_code(outcome)
 }

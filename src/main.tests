@@ -50,3 +50,98 @@ test "a reader that goes away ends the run with 141" with scenarios {
     expect process.stderr().ends_with("the reader went away\n")
   })
 }
+
+test "a filter that crashes is run again, and each attempt is reported" with scenarios {
+  with_tool(() => {
+    Exec.register_once("convert", Script { steps: [:read_to_end, :stdout("AB")], code: 3 })
+    Exec.register_once("convert", Script { steps: [:read_to_end, :stdout("A")], code: 4 })
+    Exec.register_once("convert", Script { steps: [:read_to_end, :stdout("ABC")] })
+    expect run_command("convert", input: "abc") == CommandResult {
+      stdout: "ABC",
+      stderr: lines([
+        "attempt 1: read 3 bytes, wrote 2 (2 new): exited with 3",
+        "attempt 2: read 3 bytes, wrote 1 (0 new): exited with 4",
+        "attempt 3: read 3 bytes, wrote 3 (1 new): succeeded",
+      ]),
+    }
+
+    for attempt in 0..3 { expect Exec.stdin_of(attempt) == "abc" }
+  })
+}
+
+test "when the attempts run out, the exit code is the filter's" with scenarios {
+  with_tool(() => {
+    Exec.register("convert", Script { steps: [:stdout("AB")], code: 3 })
+    expect run_command("--attempts 2 convert") == CommandResult {
+      exit_code: 3,
+      stdout: "AB",
+      stderr: lines([
+        "attempt 1: read 0 bytes, wrote 2 (2 new): exited with 3",
+        "attempt 2: read 0 bytes, wrote 2 (0 new): exited with 3",
+        "giving up after 2 attempts",
+      ]),
+    }
+
+    expect run_command("--attempts 0 convert").exit_code == 125
+  })
+}
+
+test "a mismatch ends the run, even if that attempt crashes too" with scenarios {
+  with_tool(() => {
+    Exec.register_once("convert", Script { steps: [:stdout("ABC")], code: 1 })
+    Exec.register("convert", Script { steps: [:stdout("ABXD")], code: each(0, 1) })
+    expect run_command("convert") == CommandResult {
+      exit_code: 123,
+      stdout: "ABC",
+      stderr: lines([
+        "attempt 1: read 0 bytes, wrote 3 (3 new): exited with 1",
+        "attempt 2: read 0 bytes, wrote 2 (0 new): "
+          + "mismatch at output offset 2: it differs from the byte that was forwarded",
+      ]),
+    }
+  })
+}
+
+// One attempt of a filter that reads its input, and then writes these bits with pauses among them.
+data Play { pieces: List<List<Bool>>, crashes: Bool }
+
+fn digits(bits: [Bool]) -> Text {
+  bits.map(bit => if bit { "1" } else { "0" }).join("")
+}
+
+fn Play.script(self) -> Script {
+  var script = Script { steps: [:read_to_end], code: if @crashes { 7 } else { 0 } }
+  for piece in @pieces { script.steps.extend([:stdout(digits(piece)), :sleep(1s)]) }
+  script
+}
+
+// What the spec asks for, a byte at a time: the output, the exit code and any mismatch's offset.
+fn model(plays: [Play]) -> (Text, Int, Int?) {
+  var sent = List<Bool>()
+  for play in plays {
+    bits = play.pieces.flat_map(piece => piece)
+    for offset, bit in bits {
+      if offset == sent.size { sent.push(bit) }
+      if sent[offset] != bit { return (digits(sent), 123, offset) }
+    }
+
+    if not play.crashes and bits.size < sent.size { return (digits(sent), 123, bits.size) }
+    if not play.crashes { return (digits(sent), 0, none) }
+  }
+
+  (digits(sent), 7, none)
+}
+
+test "any three attempts match a simple model" (plays: [Play; 3]) with scenarios {
+  (stdout, exit_code, offset) = model(plays)
+  with_tool(() => {
+    for play in plays { Exec.register_once("convert", play.script()) }
+    result = run_command("convert", input: "abc")
+    expect result.stdout == stdout and result.exit_code == exit_code
+    if offset is some(at) {
+      expect result.stderr.contains("mismatch at output offset {at}:")
+    }
+
+    for attempt in 0..Exec.calls.size { expect Exec.stdin_of(attempt) == "abc" }
+  })
+}

@@ -1,0 +1,38 @@
+// Runs attempts until one succeeds, or there's a reason not to try again.
+import exec
+import ./attempt { Outcome, Streams }
+import ./report
+
+pub type Attempts = Int where it >= 1, "has to be at least 1"
+
+// Only a filter that failed by itself is worth running again.
+fn is_crash(outcome: Outcome) -> Bool { outcome is :ended(ending) and ending != :exited(0) }
+
+// Returns the last attempt's outcome. Fails if the filter can't be started.
+pub fn run(edit streams: Streams, command: exec.Command, max_attempts: Attempts) -> Outcome {
+  claim Streams.attempt.calls.size <= max_attempts
+  claim if succeeds {
+    last Streams.attempt returned latest and result == latest.outcome
+  }
+
+  // Nothing runs after a success, a mismatch or a failure of our own.
+  claim before Streams.attempt(_, _) {
+    every Streams.attempt(_, _) returned earlier {
+      earlier.outcome is :ended(:killed(_))
+        or earlier.outcome is :ended(:exited(code)) and code != 0
+    }
+  }
+
+  var number = 1
+  loop {
+    latest = streams.attempt(command)
+    report.say(report.attempt_line(number, latest))
+    if not is_crash(latest.outcome) { return latest.outcome }
+    if number >= max_attempts {
+      report.say("giving up after {number.with_noun("attempt", "attempts")}")
+      return latest.outcome
+    }
+
+    number += 1
+  }
+}

@@ -1,0 +1,80 @@
+#!/bin/bash
+# Real crashes, and the pipes and processes that they leave behind.
+set -eu
+. "$(dirname "$0")/helpers.sh"
+
+head -c 3000000 /dev/urandom > in
+
+# Each attempt copies as many bytes as the next line of the file plan says, and then crashes. With
+# no line left, it copies everything. What it read is kept in seen.N.
+cat > flaky <<'END'
+#!/bin/sh
+number=$(($(ls | grep -c '^seen') + 1))
+count=$(sed -n "${number}p" plan)
+[ -n "$count" ] || exec tee "seen.$number"
+head -c "$count" | tee "seen.$number"
+kill -KILL $$
+END
+chmod +x flaky
+plan() { rm -f seen.*; printf '%s\n' "$@" > plan; }
+
+plan 1000001 5 2500000
+cat in | repipe -n 4 ./flaky | cmp - in
+expect_code 0
+expect_line "attempt 1: read 1000001 bytes, wrote 1000001 (1000001 new): killed by SIGKILL"
+expect_line "attempt 2: read 5 bytes, wrote 5 (0 new): killed by SIGKILL"
+expect_line "attempt 3: read 2500000 bytes, wrote 2500000 (1499999 new): killed by SIGKILL"
+expect_line "attempt 4: read 3000000 bytes, wrote 3000000 (500000 new): succeeded"
+for seen in seen.*; do cmp -n "$(wc -c < "$seen")" "$seen" in; done
+
+# The last crash's output is forwarded in full, and its signal is in the exit code.
+plan 10 200000
+repipe -n 2 ./flaky < in > out
+expect_code 137
+head -c 200000 in | cmp - out
+
+# The filter crashes while the reader is stalled, with output still in its pipe.
+plan 100000 2000000
+cat in | repipe ./flaky | { sleep 1; dd bs=1000 status=none; } | cmp - in
+expect_code 0
+
+# A stalled reader doesn't stop the input: this one only starts once all of that has been taken.
+mkfifo go
+{ cat in; echo > go; } \
+  | repipe sh -c 'cat in & cat > /dev/null; wait' \
+  | { read -r < go; cat; } | cmp - in
+expect_code 0
+
+# A retry doesn't wait for a silent writer, which here goes on only once the second attempt runs.
+{ echo one; read -r < go; echo two; } \
+  | repipe sh -c 'if mkdir silent; then head -c 4; exit 1; fi 2>&-; echo > go; cat' > out
+[ "$(cat out)" = $'one\ntwo' ]
+
+# A filter that closes its input and crashes later loses none of it.
+cat in | repipe sh -c 'if mkdir early 2>&-; then head -c 9; exec <&-; sleep 0.3; exit 1; fi; cat' \
+  | cmp - in
+
+# A mismatch far into the stream has its exact offset, and nothing follows what was forwarded.
+repipe sh -c 'if mkdir first 2>&-; then head -c 2000000; exit 1; fi; head -c 1234567; echo X; cat' \
+  < <(yes abc) > out
+expect_code 123
+grep -q 'attempt 2: .*mismatch at output offset 1234567:' err || fail "$(cat err)"
+yes abc | head -c 2000000 | cmp - out
+
+# What a crashed filter left running is killed. One that escaped with the pipes holds nothing up.
+cat > messy <<'END'
+#!/bin/sh
+mkdir messed 2>&- || exec cat
+exec 3<&0
+flock held sh -c 'echo > go; exec sleep 60' &
+read line < go
+setsid sh -c 'echo $$ > go; exec sleep 60' <&3 &
+cat go > escaped
+exit 1
+END
+chmod +x messy
+cat in | repipe ./messy > out
+kill "$(cat escaped)"
+expect_code 0
+cmp out in
+flock -w 10 held true || fail "the crashed filter's child is still running"
