@@ -28,8 +28,13 @@ pub fn Streams.create(spool_folder: Path) -> Streams {
   Streams { feeder: Feeder { input: Input.create(spool_folder) }, sent: Spool.create(spool_folder) }
 }
 
+// Whether every byte so far has been kept, both to feed and to check another attempt.
+pub fn Streams.can_replay(self) -> Bool { @feeder.input.spool.is_whole and @sent.is_whole }
+
 // Fails only if the filter can't be started.
 pub fn Streams.attempt(edit self, command: exec.Command) -> Report {
+  proved require @can_replay()
+
   @feeder.rewind()
   @sent.rewind()
   already_sent = @sent.size
@@ -73,6 +78,8 @@ fn relay(running: Filter, edit sent: Spool) -> Outcome {
 }
 
 fn Feeder.rewind(edit self) {
+  proved require @input.spool.is_whole
+
   @input.rewind()
   @bytes_fed = 0
   @error = none

@@ -1,9 +1,11 @@
 import clock { FakeRandom }
 import exec { FakeExec, FakeStreams, Script, ScriptStep, Scripts }
 import system { FakeDisk, FakeStdin, FakeStdout }
+import ./budget { Allowance, Budget }
 
 with Fs, Disk, FileInfo, FileControl = FakeDisk.new(),
   Random = FakeRandom.new(),
+  Budget = Allowance.new(100),
   Stdin = FakeStdin.new("abc"),
   Stdout, Console = FakeStdout.new(),
   Exec, Scripts = FakeExec.new(),

@@ -9,15 +9,12 @@ const max_piece_bytes = 64 * 1024
 // The end is remembered, because a terminal or a growing file may have more to read after it.
 pub type Input { pub readonly spool: Spool, pub readonly has_ended: Bool = false }
 
-pub type InputError =
-  | unreadable_spool(io.Error)
-  | unwritable_spool(io.Error)
-  | unreadable(system.FsError)
-  | canceled
+pub type InputError = unreadable_spool(io.Error) | unreadable(system.FsError) | canceled
 
 pub fn Input.create(spool_folder: Path) -> Input { Input { spool: Spool.create(spool_folder) } }
 
 pub fn Input.rewind(edit self) {
+  proved require @spool.is_whole
   claim @spool.position == 0 and @spool.stream == old @spool.stream
   claim @has_ended == old @has_ended
 
@@ -52,7 +49,7 @@ pub fn Input.next(edit self) -> List<u8>? {
   if @has_ended { return none }
   match Stdin.read(max_piece_bytes) {
     :ok(piece) => {
-      @spool.extend(piece) catch e { fail InputError.unwritable_spool(e) }
+      @spool.extend(piece)
       piece
     }
     :closed => {

@@ -1,9 +1,11 @@
 import clock { FakeRandom }
 import system { FakeDisk, FakeStdin }
 import tasks
+import ./budget { Allowance, Budget }
 
 with Fs, Disk, FileInfo, FileControl = FakeDisk.new(),
   Random = FakeRandom.new(),
+  Budget = Allowance.new(100),
   Stdin = FakeStdin.new("abc")
 
 fn read_to_end(edit input: Input) -> List<u8> {

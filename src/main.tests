@@ -145,3 +145,36 @@ test "any three attempts match a simple model" (plays: [Play; 3]) with scenarios
     for attempt in 0..Exec.calls.size { expect Exec.stdin_of(attempt) == "abc" }
   })
 }
+
+test "the limit counts input and output, and reaching it exactly isn't passing it" with scenarios {
+  with_tool(() => {
+    Exec.register("convert", Script { steps: [:read_to_end, :stdout("AB")], code: 3 })
+    expect run_command("-n 2 --spool-limit 5 convert", input: "abc").stderr.contains("attempt 2")
+    expect run_command("-n 2 --spool-limit 4 convert", input: "abc") == CommandResult {
+      exit_code: 3,
+      stdout: "AB",
+      stderr: lines([
+        "the spool limit of 4 bytes was passed: streaming on without retries",
+        "attempt 1: read 3 bytes, wrote 2 (2 new): exited with 3",
+        "retry refused: the spool doesn't hold the whole stream",
+      ]),
+    }
+
+    expect run_command("--spool-limit lots convert").exit_code == 125
+  })
+}
+
+test "a retry that passes the limit is still checked, and streams to its end" with scenarios {
+  with_tool(() => {
+    (second, expected, exit_code) = each(("ABCD", "ABCD", 0), ("AXCD", "AB", 123))
+    Exec.register_once("convert", Script { steps: [:read_until("a"), :stdout("AB")], code: 3 })
+    Exec.register_once("convert", Script { steps: [:read_to_end, :stdout(second)] })
+    process = start_command("--spool-limit 4 convert")
+    process.type_text("a")
+    expect process.wait_for_exit(1m) is none
+    process.type_text("bcdef")
+    process.close_input()
+    expect process.wait_for_exit(1m) == exit_code and process.stdout() == expected
+    expect Exec.stdin_of(1) == "abcdef" and process.stderr().count("was passed") == 1
+  })
+}

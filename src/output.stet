@@ -5,7 +5,7 @@ import ./spool { Spool }
 // Each offset counts from 0, in the output as a whole.
 pub type Mismatch = differs(offset: Int) | ends_early(offset: Int)
 
-pub type OutputError = unreadable_spool(io.Error) | unwritable_spool(io.Error) | lost(io.Error)
+pub type OutputError = unreadable_spool(io.Error) | lost(io.Error)
 
 // Takes an attempt's next piece of output. The part that repeats forwarded bytes is compared with
 // them, and the rest is forwarded.
@@ -45,7 +45,7 @@ pub fn forward(edit sent: Spool, piece: [u8]) {
   }
 
   if repeated < piece.size {
-    sent.extend(piece[repeated..]) catch e { fail OutputError.unwritable_spool(e) }
+    sent.extend(piece[repeated..])
     io.write_stdout(piece[repeated..]) catch e { fail OutputError.lost(e) }
   }
 }

@@ -1,8 +1,10 @@
 import clock { FakeRandom }
 import system { FakeDisk, FakeStdout }
+import ./budget { Allowance, Budget }
 
 with Fs, Disk, FileInfo, FileControl = FakeDisk.new(),
   Random = FakeRandom.new(),
+  Budget = Allowance.new(100),
   Stdout, Console = FakeStdout.new()
 
 // Forwards `text` as a first attempt, and returns the spool as the second attempt finds it.

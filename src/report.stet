@@ -3,14 +3,13 @@ import io
 import unix
 import ./attempt { Outcome, Report }
 import ./filter { Ending, StartError }
+import ./log
 
 // From 125 up, these are the codes that env, timeout and the shells use.
 pub const mismatch_code: u8 = 123
 pub const own_failure_code: u8 = 125
 const not_runnable_code: u8 = 126
 const not_found_code: u8 = 127
-
-pub fn say(message: Str) { io.print_error("repipe: {message}") }
 
 pub fn attempt_line(number: Int, report: Report) -> Text {
   "attempt {number}: read {report.bytes_read} bytes, "
@@ -29,8 +28,6 @@ fn describe(outcome: Outcome) -> Text {
     :input_failed(:unreadable(reason)) => "can't read standard input: {reason}"
     :input_failed(:unreadable_spool(e)) | :output_failed(:unreadable_spool(e)) =>
       "can't read the spool: {e.reason}"
-    :input_failed(:unwritable_spool(e)) | :output_failed(:unwritable_spool(e)) =>
-      "can't write the spool: {e.reason}"
     :input_failed(:canceled) | :pipe_failed(:canceled) => "interrupted"
     :output_failed(:lost(io.Error { reason: :closed, .. })) => "the reader went away"
     :output_failed(:lost(e)) => "can't write standard output: {e.reason}"
@@ -62,6 +59,6 @@ pub fn start_failure(program: Str, error: StartError) -> u8 {
     :failed(cause) => "{cause}"
   }
 
-  say("can't run {program}: {reason}")
+  log.say("can't run {program}: {reason}")
   if error is :failed(:missing) { not_found_code } else { not_runnable_code }
 }

@@ -1,6 +1,7 @@
 // Runs attempts until one succeeds, or there's a reason not to try again.
 import exec
 import ./attempt { Outcome, Streams }
+import ./log
 import ./report
 
 pub type Attempts = Int where it >= 1, "has to be at least 1"
@@ -10,6 +11,7 @@ fn is_crash(outcome: Outcome) -> Bool { outcome is :ended(ending) and ending != 
 
 // Returns the last attempt's outcome. Fails if the filter can't be started.
 pub fn run(edit streams: Streams, command: exec.Command, max_attempts: Attempts) -> Outcome {
+  proved require streams.can_replay()
   claim Streams.attempt.calls.size <= max_attempts
   claim if succeeds {
     last Streams.attempt returned latest and result == latest.outcome
@@ -26,10 +28,15 @@ pub fn run(edit streams: Streams, command: exec.Command, max_attempts: Attempts)
   var number = 1
   loop {
     latest = streams.attempt(command)
-    report.say(report.attempt_line(number, latest))
+    log.say(report.attempt_line(number, latest))
     if not is_crash(latest.outcome) { return latest.outcome }
     if number >= max_attempts {
-      report.say("giving up after {number.with_noun("attempt", "attempts")}")
+      log.say("giving up after {number.with_noun("attempt", "attempts")}")
+      return latest.outcome
+    }
+
+    if not streams.can_replay() {
+      log.say("retry refused: the spool doesn't hold the whole stream")
       return latest.outcome
     }
 
