@@ -3,8 +3,10 @@ import cli
 import exec
 import io
 import settings
+import sockets
 import ./attempt { Streams }
 import ./budget { Allowance, Budget }
+import ./filter
 import ./log
 import ./report
 import ./retry
@@ -41,24 +43,40 @@ ByteCount is FromText {
   }
 }
 
+// After a signal, there has to be time to finish a write and then to stop the filter.
+const shutdown_time = filter.grace + 5s
+
+fn run(command: exec.Command, program: Str, folder: Path, attempts: retry.Attempts) -> u8 {
+  claim if result == 0 { retry.run returned :ended(:exited(0)) }
+
+  var streams = Streams.create(folder) catch e {
+    log.say("can't make a spool in {folder.display()}: {e.reason}")
+    return report.own_failure_code
+  }
+
+  outcome = retry.run(edit streams, command, attempts) catch e {
+    return report.start_failure(program, e)
+  }
+
+  report.exit_code(outcome)
+}
+
 fn main() -> u8 {
   options = cli.read<Options>("repipe") catch e {
     _ = cli.report(e)
     return report.own_failure_code
   }
 
-  folder = options.spool_dir?.path() else io.temp_folder()
-  var streams = Streams.create(folder) catch e {
-    log.say("can't make a spool in {folder.display()}: {e.reason}")
-    return report.own_failure_code
-  }
-
   command = exec.any_program(options.program.setting(), options.arguments.texts())
-  with Budget = Allowance.new(options.spool_limit.bytes) {
-    outcome = retry.run(edit streams, command, options.attempts) catch e {
-      return report.start_failure(options.program.text(), e)
-    }
+  folder = options.spool_dir?.path() else io.temp_folder()
 
-    report.exit_code(outcome)
-  }
+  // The filter has a session of its own, so the terminal's signals only reach it through us.
+  (exit_code, received) = sockets.until_signal([:int, :term, :hup, :quit], shutdown_time, () => {
+    with Budget = Allowance.new(options.spool_limit.bytes) {
+      run(command, options.program.text(), folder, options.attempts)
+    }
+  })
+
+  if received is some(signal) { Signals.exit_with_signal(signal) }
+  exit_code
 }

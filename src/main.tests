@@ -1,5 +1,6 @@
 // These tests run the real main on a simulated machine. The scripts in test/ use real processes.
 import exec { Script }
+import unix
 import server/scenarios { CommandResult, run_command, start_command }
 
 fn with_tool(scene: fn()) { scenarios.run(main, autostart: false, scene) }
@@ -176,5 +177,18 @@ test "a retry that passes the limit is still checked, and streams to its end" wi
     process.close_input()
     expect process.wait_for_exit(1m) == exit_code and process.stdout() == expected
     expect Exec.stdin_of(1) == "abcdef" and process.stderr().count("was passed") == 1
+  })
+}
+
+test "a signal stops the filter, which isn't run again" with scenarios {
+  with_tool(() => {
+    (signal, exit_code) = each((unix.SignalKind.term, 143), (unix.SignalKind.int, 130))
+    steps: List<exec.ScriptStep> = [:stdout("A"), :read_to_end, :stdout("B")]
+    Exec.register("convert", Script { steps, ignores_signals: each(false, true) })
+    process = start_command("convert")
+    expect process.wait_for_exit(1s) is none
+    process.signal(signal)
+    expect process.wait_for_exit(1m) == exit_code and process.stdout() == "A"
+    expect process.stderr() == lines(["attempt 1: read 0 bytes, wrote 1 (1 new): interrupted"])
   })
 }

@@ -29,6 +29,7 @@ fn describe(outcome: Outcome) -> Text {
     :input_failed(:unreadable_spool(e)) | :output_failed(:unreadable_spool(e)) =>
       "can't read the spool: {e.reason}"
     :input_failed(:canceled) | :pipe_failed(:canceled) => "interrupted"
+    :output_failed(:lost(io.Error { reason: :canceled, .. })) => "interrupted"
     :output_failed(:lost(io.Error { reason: :closed, .. })) => "the reader went away"
     :output_failed(:lost(e)) => "can't write standard output: {e.reason}"
     :pipe_failed(:broken) => "can't read the filter's output"

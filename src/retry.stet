@@ -1,5 +1,6 @@
 // Runs attempts until one succeeds, or there's a reason not to try again.
 import exec
+import tasks
 import ./attempt { Outcome, Streams }
 import ./log
 import ./report
@@ -29,7 +30,7 @@ pub fn run(edit streams: Streams, command: exec.Command, max_attempts: Attempts)
   loop {
     latest = streams.attempt(command)
     log.say(report.attempt_line(number, latest))
-    if not is_crash(latest.outcome) { return latest.outcome }
+    if not is_crash(latest.outcome) or tasks.is_canceled() { return latest.outcome }
     if number >= max_attempts {
       log.say("giving up after {number.with_noun("attempt", "attempts")}")
       return latest.outcome
