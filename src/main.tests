@@ -1,5 +1,6 @@
 // These tests run the real main on a simulated machine. The scripts in test/ use real processes.
 import exec { Script }
+import io
 import unix
 import server/scenarios { CommandResult, run_command, start_command }
 
@@ -71,6 +72,7 @@ test "a filter that crashes is run again, and each attempt is reported" with sce
 }
 
 test "when the attempts run out, the exit code is the filter's" with scenarios {
+  run_as_written()  // A damaged count of attempts would keep this filter crashing for minutes.
   with_tool(() => {
     Exec.register("convert", Script { steps: [:stdout("AB")], code: 3 })
     expect run_command("--attempts 2 convert") == CommandResult {
@@ -148,6 +150,7 @@ test "any three attempts match a simple model" (plays: [Play; 3]) with scenarios
 }
 
 test "the limit counts input and output, and reaching it exactly isn't passing it" with scenarios {
+  run_as_written()  // A damaged count of attempts would keep this filter crashing for minutes.
   with_tool(() => {
     Exec.register("convert", Script { steps: [:read_to_end, :stdout("AB")], code: 3 })
     expect run_command("-n 2 --spool-limit 5 convert", input: "abc").stderr.contains("attempt 2")
@@ -190,5 +193,43 @@ test "a signal stops the filter, which isn't run again" with scenarios {
     process.signal(signal)
     expect process.wait_for_exit(1m) == exit_code and process.stdout() == "A"
     expect process.stderr() == lines(["attempt 1: read 0 bytes, wrote 1 (1 new): interrupted"])
+  })
+}
+
+// A filter that streams, so that input and output are spooled at the same time. It doubles each
+// byte, and its first attempt crashes after reading five.
+fn doubler(is_first: Bool) -> u8 {
+  var count = 0
+  loop {
+    match Stdin.read(1) {
+      :ok(byte) => io.write_stdout(byte + byte) catch _ { return 1 }
+      :closed => return 0
+      else => return 1
+    }
+
+    count += 1
+    if count == 5 and is_first { return 1 }
+  }
+}
+
+test "a filter that streams is retried only if it crashes within the limit" with scenarios {
+  scenarios.run(main, autostart: false, other_programs: _ => doubler(Exec.calls.size == 1), () => {
+    // The first attempt is offered 8 bytes, and writes 10.
+    (limit, stdout, exit_code) = each((18, "aabbccddeeffgghh", 0), (17, "aabbccddee", 1))
+    result = run_command("--spool-limit {limit} double", input: "abcdefgh")
+    expect result.stdout == stdout and result.exit_code == exit_code
+  })
+}
+
+test "whatever fails, the output is a prefix of the right one, and all of it after a success"
+    with scenarios {
+  scenarios.run(main, autostart: false, other_programs: _ => doubler(Exec.calls.size == 1), () => {
+    limit = each("1K", "12", "20")
+    result = simulate(() => run_command("--spool-limit {limit} double", input: "abcdefgh"))
+    expect "aabbccddeeffgghh".starts_with(result.stdout)
+    if result.exit_code == 0 { expect result.stdout == "aabbccddeeffgghh" }
+
+    // This filter repeats itself whenever it gets the same input.
+    expect result.exit_code != 123
   })
 }

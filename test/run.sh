@@ -36,3 +36,8 @@ yes | repipe cat | head -c 10 > out
 expect_code 141
 repipe cat < in > /dev/full
 expect_code 125
+
+# A stalled reader holds the input back, so the spool doesn't fill meanwhile.
+yes | repipe -l 8M cat | sleep 1
+expect_code 141
+[ "$(wc -l < err)" = 1 ] || fail "$(cat err)"
