@@ -14,6 +14,28 @@
    the first difference, and nothing more is forwarded.
 4. Passing the spool limit never interrupts the stream, and no retry starts after it.
 5. Exit code 0 means that one attempt succeeded, and that exactly its output was forwarded.
-6. A filter never sees its input end unless the real input has ended.
+6. A filter that has to be stopped is killed before its input is closed, so that it can't take a
+   part of the stream for the whole.
 7. A slow reader, a silent writer or a filter that stops reading never causes a deadlock, or memory
    use that grows with the stream.
+
+## Other rules
+- A spool that can't be made ends the run before any input is read. One that can't be written later
+  counts as having passed its limit. A warning is printed at the moment when retries are lost.
+- Input is read only as fast as the filter takes it, apart from up to 128 KiB that's on its way.
+  Those bytes count toward the limit.
+- If the filter succeeds without reading all of the input, the rest is left unread, as `head` does.
+- A retry starts as soon as the crashed attempt's output has been forwarded, with no delay.
+- An attempt that crashes may have written less than was forwarded. That's no mismatch.
+- After a mismatch, the report's `wrote` is the offset. If standard output fails, it includes the
+  piece that was being written.
+- Only standard input is replayed, and only standard output is checked. Standard error and other
+  descriptors pass straight through, and a filter's side effects happen again.
+- The filter gets repipe's environment, without the variables whose names begin with `STET_`.
+- The filter runs in a session of its own, so it can't open /dev/tty to ask for a password.
+- After a crash, the filter's process group is killed. After a success it's left alone, and repipe
+  waits until the output is closed.
+- SIGINT, SIGTERM, SIGHUP and SIGQUIT stop the filter and then end repipe, with no retry. To stop a
+  filter, repipe sends its group SIGTERM, and SIGKILL once it has exited or 2 seconds have passed.
+- A process that leaves the filter's group isn't killed. If repipe itself gets SIGKILL, only the
+  filter's first process is. Those that survive see their input end.
