@@ -44,10 +44,10 @@ The first three assume that the spool's files read back what was written to them
 - Of each piece of output, exactly the part beyond what was already forwarded is written, and only
   if the part before it repeats what was forwarded.
 - A mismatch names the first byte that differs, and none of that piece is forwarded.
-- The input is handed out in order with no gap, from its first byte after each rewind. The feeder
-  writes each piece in full before the next, and only closes the pipe at the input's real end.
-- No attempt starts once a byte of input or output has gone unsaved. A byte is only saved if the
-  budget grants it, and the budget grants bytes until the limit would be passed, and none after.
+- Each attempt is fed the input in order with no gap, from its first byte. Feeding only closes the
+  filter's input once the real input has ended, and all of it has been fed.
+- No attempt starts once a byte of input or output has gone unsaved. No more is ever saved than the
+  limit allows.
 - There are at most N attempts, and only a crash is followed by another.
 - An attempt only counts as a success if its output was read to its end, and covers all that was
   forwarded.

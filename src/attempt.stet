@@ -35,6 +35,9 @@ pub fn Streams.can_replay(self) -> Bool { @feeder.input.spool.is_whole and @sent
 pub fn Streams.attempt(edit self, command: exec.Command) -> Report {
   proved require @can_replay()
 
+  // A filter only starts once both the input and the output are back at their first byte.
+  claim before Filter.start(_) { Input.rewind called and Spool.rewind.calls.size == 2 }
+
   @feeder.rewind()
   @sent.rewind()
   already_sent = @sent.size
@@ -58,6 +61,11 @@ pub fn Streams.attempt(edit self, command: exec.Command) -> Report {
 
 // Forwards the filter's output, and then waits for it to end.
 fn relay(running: Filter, edit sent: Spool) -> Outcome {
+  // Each piece that's read is handed on once, before the next is read.
+  claim before output.forward(_, bytes) { last Filter.read returned some(piece) and bytes == piece }
+  claim before output.forward(_, _) { Filter.read.calls.size == output.forward.calls.size + 1 }
+  claim before Filter.read(_) { Filter.read.calls.size == output.forward.calls.size }
+
   // A success means that the attempt's output was read to its end, and covers all that went out.
   claim if result is :ended(:exited(0)) {
     last Filter.read returned none and sent.position == sent.stream.size
