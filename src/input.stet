@@ -2,6 +2,7 @@
 // as it arrives.
 import io
 import system
+import ./scratch
 import ./spool { Spool }
 
 const max_piece_bytes = 64 * 1024
@@ -28,7 +29,7 @@ pub fn Input.next(edit self) -> List<u8>? {
   spec earlier = old @spool.stream
 
   // An attempt gets the stream's bytes in order, with no gap.
-  claim if succeeds and result is some(piece) and io.holds(@spool.file.name, earlier) {
+  claim if succeeds and result is some(piece) and scratch.reads_back() {
     piece == @spool.stream[start..@spool.position]
   }
 

@@ -10,6 +10,16 @@ import ./filter
 import ./log
 import ./report
 import ./retry
+import ./scratch { ScratchFile }
+
+// A spool's file only changes in the ways that its ScratchFile records.
+claim never uses files except [
+  exec.start,
+  ScratchFile.create,
+  ScratchFile.read,
+  ScratchFile.append,
+  ScratchFile.clear,
+]
 
 // Runs a filter in a pipeline, and runs it again on the same input if it crashes.
 data Options {

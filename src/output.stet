@@ -1,5 +1,6 @@
 // Joins the attempts' outputs into one stream. The spool holds what has gone downstream.
 import io
+import ./scratch
 import ./spool { Spool }
 
 // Each offset counts from 0, in the output as a whole.
@@ -22,13 +23,11 @@ pub fn forward(edit sent: Spool, piece: [u8]) {
   claim if succeeds { sent.position == start + piece.size }
 
   // What's accepted agrees with the forwarded stream, so two different outputs are never joined.
-  claim if succeeds and io.holds(sent.file.name, earlier) {
-    sent.stream[start..sent.position] == piece
-  }
+  claim if succeeds and scratch.reads_back() { sent.stream[start..sent.position] == piece }
 
   // A mismatch names the first byte that differs, and forwards nothing.
   claim if fails Mismatch(_) { io.write_stdout never called }
-  claim if fails Mismatch(mismatch) and io.holds(sent.file.name, earlier) {
+  claim if fails Mismatch(mismatch) and scratch.reads_back() {
     mismatch is :differs(offset)
       and start <= offset < start + overlap
       and earlier[start..offset] == piece[..offset - start]

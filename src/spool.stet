@@ -1,12 +1,12 @@
 // A stream's bytes so far, kept in a file so that the next attempt can go through them again.
-import file_changes
 import io
 import ./budget { Budget }
+import ./scratch { ScratchFile }
 
 // `size` counts the stream's bytes, and `position` is how far the current attempt has got in them.
-// `is_whole` says that the file has all of them. `stream` is those bytes, for proofs.
+// `stream` is those bytes, for proofs, and `is_whole` says that the file has all of them.
 pub type Spool {
-  pub readonly file: io.File,
+  file: ScratchFile,
   pub readonly size: Size = 0,
   pub readonly position: Size = 0,
   pub readonly is_whole: Bool = true,
@@ -14,12 +14,12 @@ pub type Spool {
 }
   claim @position <= @size and @size == @stream.size
   claim @is_whole or @position == @size
+  claim if @is_whole { @file.contents == @stream }
 
-// The file has no name, so the system frees it however this program ends.
 pub fn Spool.create(folder: Path) -> Spool {
   claim if succeeds { result.size == 0 and result.is_whole }
 
-  Spool { file: file_changes.create_unnamed(folder) }
+  Spool { file: ScratchFile.create(folder) }
 }
 
 // How many bytes the current attempt has yet to go through again.
@@ -39,11 +39,9 @@ pub fn Spool.replay(edit self, count: Int) -> List<u8> {
   claim @stream == old @stream
   claim @position == old @position + if succeeds { count } else { 0 }
   claim if succeeds { result.size == count }
-  claim if succeeds and io.holds(@file.name, @stream) {
-    result == @stream[old @position..@position]
-  }
+  claim if succeeds and scratch.reads_back() { result == @stream[old @position..@position] }
 
-  bytes = @file.read_exact(@position, count) else fail @file.error(:changed)
+  bytes = @file.read(@position, count)
   @position += count
   bytes
 }
@@ -58,11 +56,9 @@ pub fn Spool.extend(edit self, bytes: [u8]) {
     at == old @size and data == bytes and Budget.reserve(count: bytes.size) returned true
   }
 
-  if @is_whole and not @save(bytes) {
+  if @is_whole and not save(edit @file, @size, bytes) {
     @is_whole = false
-
-    // The attempt has no backlog, so nothing needs the file. At worst its space is freed at exit.
-    @file.resize(0) catch _ {}
+    @file.clear()  // The attempt has no backlog, so nothing needs the file.
   }
 
   @size += bytes.size
@@ -70,9 +66,11 @@ pub fn Spool.extend(edit self, bytes: [u8]) {
   @stream = proof_only(@stream + bytes)
 }
 
-fn Spool.save(self, bytes: [u8]) -> Bool {
+fn save(edit file: ScratchFile, end: Size, bytes: [u8]) -> Bool {
+  proved require end == file.contents.size
+
   if not Budget.reserve(bytes.size) { return false }
-  @file.write_at(@size, bytes) catch e {
+  file.append(end, bytes) catch e {
     Budget.close("can't write the spool ({e.reason})")
     return false
   }

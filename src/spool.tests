@@ -31,5 +31,34 @@ test "a spool that passes the limit goes on counting, and frees its file" {
   spool.extend("a".repeat(100))
   expect spool.is_whole
   spool.extend("b")
-  expect not spool.is_whole and spool.size == 101 and spool.file.size() == 0
+  expect not spool.is_whole and spool.size == 101 and spool.file.on_disk.size() == 0
+}
+
+test "a spool of each size up to a few thousand bytes replays exactly"
+    with Budget = Allowance.new(5000) {
+  stream = List.filled_by(5000, at => u8(at % 251))
+  var spool = Spool.create(".")
+  for size in 1..=stream.size {
+    spool.extend(stream[size - 1..size])
+    spool.rewind()
+    expect spool.replay(size) == stream[..size]
+  }
+}
+
+test "a spool that missed one write is never whole again" {
+  var spool = Spool.create(".")
+  spool.extend("abc")
+  Disk.write_at.answer_next(:failed(:full))
+  spool.extend("de")
+  spool.extend("f")
+  expect not spool.is_whole and spool.size == 6 and spool.file.on_disk.size() == 0
+  expect not Budget.reserve(1)
+}
+
+test "a file that someone else has cut short isn't replayed" {
+  var spool = Spool.create(".")
+  spool.extend("abc")
+  spool.file.on_disk.resize(2)
+  spool.rewind()
+  expect spool.replay(3) fails io.Error { reason: :changed, .. }
 }
