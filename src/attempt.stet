@@ -1,10 +1,12 @@
 // One attempt: a filter is fed its input while its output is checked and forwarded. The two
 // directions run in separate tasks, so that neither can hold up the other.
 import exec
+import io
 import tasks
 import ./filter { Ending, Filter, PipeError }
 import ./input { Input, InputError }
 import ./output { Mismatch, OutputError }
+import ./scratch
 import ./spool { Spool }
 
 // What outlasts an attempt: the input so far, and the output that has been forwarded.
@@ -31,12 +33,30 @@ pub fn Streams.create(spool_folder: Path) -> Streams {
 // Whether every byte so far has been kept, both to feed and to check another attempt.
 pub fn Streams.can_replay(self) -> Bool { @feeder.input.spool.is_whole and @sent.is_whole }
 
+pub spec fn Streams.forwarded(self) -> [u8] { @sent.stream }
+
 // Fails only if the filter can't be started.
 pub fn Streams.attempt(edit self, command: exec.Command) -> Report {
   proved require @can_replay()
 
   // A filter only starts once both the input and the output are back at their first byte.
   claim before Filter.start(_) { Input.rewind called and Spool.rewind.calls.size == 2 }
+
+  // The outcome is the relay's own, unless the input failed.
+  claim if succeeds and result.outcome is not :input_failed(_) {
+    last relay returned relayed and result.outcome == relayed
+  }
+
+  // What goes downstream only ever continues what went before. If the output or the input fails, a
+  // write may have been cut short.
+  claim if succeeds and result.outcome is not :output_failed(_) | :input_failed(_) {
+    io.printed() is some(printed) and @sent.stream == old @sent.stream + printed
+  }
+
+  // After a success, all that has gone downstream is exactly this attempt's output.
+  claim if succeeds and result.outcome is :ended(:exited(0)) and scratch.reads_back() {
+    @sent.stream == filter.output_so_far()
+  }
 
   @feeder.rewind()
   @sent.rewind()
@@ -61,6 +81,8 @@ pub fn Streams.attempt(edit self, command: exec.Command) -> Report {
 
 // Forwards the filter's output, and then waits for it to end.
 fn relay(running: Filter, edit sent: Spool) -> Outcome {
+  proved require sent.position == 0
+
   // Each piece that's read is handed on once, before the next is read.
   claim before output.forward(_, bytes) { last Filter.read returned some(piece) and bytes == piece }
   claim before output.forward(_, _) { Filter.read.calls.size == output.forward.calls.size + 1 }
@@ -71,8 +93,24 @@ fn relay(running: Filter, edit sent: Spool) -> Outcome {
     last Filter.read returned none and sent.position == sent.stream.size
   }
 
+  // The ending is the filter's own, and what's printed is what the stream has grown by.
+  claim if result is :ended(ending) { last Filter.wait returned some(seen) and ending == seen }
+  claim if result is not :output_failed(_) {
+    io.printed() is some(printed) and sent.stream == old sent.stream + printed
+  }
+
+  claim if result is :ended(:exited(0)) and scratch.reads_back() {
+    sent.stream == filter.output_so_far()
+  }
+
   {
-    while running.read() is some(piece) { output.forward(edit sent, piece) }
+    while running.read() is some(piece) {
+      invariant io.printed() is some(printed) and sent.stream == old sent.stream + printed
+      invariant if scratch.reads_back() { sent.stream[..sent.position] == filter.output_so_far() }
+
+      output.forward(edit sent, piece)
+    }
+
     ending = running.wait() else fail PipeError.canceled
     if ending == :exited(0) { output.check_complete(sent) }
     Outcome.ended(ending)

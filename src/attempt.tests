@@ -52,3 +52,10 @@ test "a filter doesn't see the end of an input that failed" {
   expect streams.play([:read_to_end, :stdout("done")]).outcome == :input_failed(:unreadable(:other))
   expect Stdout.out.is_empty()
 }
+
+test "an attempt whose output can't be read is no success, and its filter is stopped" {
+  Scripts.take.answer_next(:malformed)
+  var streams = Streams.create(".")
+  expect streams.play([:stdout("ABC"), :sleep(1s)]).outcome == :pipe_failed(:broken)
+  expect Stdout.out.is_empty() and Exec.signals.has(:term)
+}

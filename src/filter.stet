@@ -56,6 +56,11 @@ pub fn Filter.write(self, bytes: [u8]) -> Int { net.write_counted(@input_writer,
 
 pub fn Filter.close_input(self) { Net.close(@input_writer) }
 
+// All the output that has been read so far.
+pub spec fn output_so_far() -> [u8] {
+  Filter.read.calls.flat_map(call => if call.result is some(some(piece)) { piece } else { [] })
+}
+
 // Returns its next output, or none at the end. After a success that's when the pipe closes, as in
 // any pipeline. After a crash it's when the pipe is empty, as a stray process may hold it open.
 pub fn Filter.read(self) -> List<u8>? {

@@ -7,7 +7,9 @@ import sockets
 import ./attempt { Streams }
 import ./budget { Allowance, Budget }
 import ./filter
+import ./input { Input }
 import ./log
+import ./output
 import ./report
 import ./retry
 import ./scratch { ScratchFile }
@@ -20,6 +22,10 @@ claim never uses files except [
   ScratchFile.append,
   ScratchFile.clear,
 ]
+
+// Apart from the text of --help, no byte comes in or goes out without going through its spool.
+claim never uses Stdin except [Input.next]
+claim never uses Stdout except [output.forward, cli.read, cli.report]
 
 // Runs a filter in a pipeline, and runs it again on the same input if it crashes.
 data Options {
@@ -56,8 +62,17 @@ ByteCount is FromText {
 // After a signal, there has to be time to finish a write and then to stop the filter.
 const shutdown_time = filter.grace + 5s
 
+// Whether the last attempt succeeded, and what has been printed is exactly the stream that it left.
+// `Streams.attempt` claims that this stream is that attempt's output.
+spec fn has_printed_a_success() -> Bool {
+  last Streams.attempt(streams, _) returned latest
+    and latest.outcome is :ended(:exited(0))
+    and io.printed() == streams.forwarded()
+}
+
 fn run(command: exec.Command, program: Str, folder: Path, attempts: retry.Attempts) -> u8 {
   claim if result == 0 { retry.run returned :ended(:exited(0)) }
+  claim if result == 0 { has_printed_a_success() }
 
   var streams = Streams.create(folder) catch e {
     log.say("can't make a spool in {folder.display()}: {e.reason}")
@@ -72,6 +87,8 @@ fn run(command: exec.Command, program: Str, folder: Path, attempts: retry.Attemp
 }
 
 fn main() -> u8 {
+  claim if result == 0 { has_printed_a_success() }
+
   options = cli.read<Options>("repipe") catch e {
     _ = cli.report(e)
     return report.own_failure_code

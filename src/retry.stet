@@ -1,5 +1,6 @@
 // Runs attempts until one succeeds, or there's a reason not to try again.
 import exec
+import io
 import tasks
 import ./attempt { Outcome, Streams }
 import ./log
@@ -15,7 +16,9 @@ pub fn run(edit streams: Streams, command: exec.Command, max_attempts: Attempts)
   proved require streams.can_replay()
   claim Streams.attempt.calls.size <= max_attempts
   claim if succeeds {
-    last Streams.attempt returned latest and result == latest.outcome
+    last Streams.attempt(left, _) returned latest
+      and result == latest.outcome
+      and streams.forwarded() == left.forwarded()
   }
 
   // Nothing runs after a success, a mismatch or a failure of our own.
@@ -26,8 +29,17 @@ pub fn run(edit streams: Streams, command: exec.Command, max_attempts: Attempts)
     }
   }
 
+  // Over all the attempts, each byte of the forwarded stream is printed once.
+  claim if succeeds and result is :ended(_) | :mismatch(_) {
+    io.printed() is some(printed) and streams.forwarded() == (old streams).forwarded() + printed
+  }
+
   var number = 1
   loop {
+    invariant number <= max_attempts and Streams.attempt.calls.size == number - 1
+    invariant io.printed() is some(printed)
+      and streams.forwarded() == (old streams).forwarded() + printed
+
     latest = streams.attempt(command)
     log.say(report.attempt_line(number, latest))
     if not is_crash(latest.outcome) or tasks.is_canceled() { return latest.outcome }
