@@ -134,14 +134,14 @@ fn Feeder.rewind(edit self) {
 // Returning cancels the relay, so this only returns early if the input fails.
 fn Feeder.run(edit self, running: Filter) {
   // A slow reader may keep the relay going long after a crash, and input can wait until then.
-  tasks.cancel_when(() => @feed(running), () => running.wait_for_crash()) catch e {
+  tasks.cancel_when(() => @feed(running), () => { _ = running.wait_for_crash() }) catch e {
     if e is not :canceled {
       @error = e
       return
     }
   }
 
-  running.wait_for_crash()
+  _ = running.wait_for_crash()
   _ = tasks.sleep(forever)
 }
 

@@ -61,17 +61,42 @@ pub spec fn output_so_far() -> [u8] {
   Filter.read.calls.flat_map(call => if call.result is some(some(piece)) { piece } else { [] })
 }
 
+spec fn has_crashed() -> Bool {
+  any Filter.wait(_) returned some(ending) { ending != :exited(0) }
+}
+
 // Returns its next output, or none at the end. After a success that's when the pipe closes, as in
 // any pipeline. After a crash it's when the pipe is empty, as a stray process may hold it open.
 pub fn Filter.read(self) -> List<u8>? {
+  // A pause is never taken for the end.
+  claim if succeeds and result is none {
+    Net.read returned :closed or Net.read_some returned :closed or has_crashed()
+  }
+
+  // What's taken from the pipe is returned, whole and unchanged.
+  claim before Net.read(pipe, into, _) { identical(pipe.id(), @output) and into.is_empty() }
+  claim every Net.read(_, into, _) returned outcome {
+    if outcome is :ok(_) { succeeds and result is some(piece) and piece == into }
+  }
+
+  claim every Net.read_some(_, into, _) returned outcome {
+    if outcome is :ok(count) and count > 0 { succeeds and result is some(piece) and piece == into }
+  }
+
+  claim if succeeds and result is not none {
+    Net.read returned :ok(_) or Net.read_some returned :ok(_)
+  }
+
+  claim Net.read.calls.size <= 1 and Net.read_some.calls.size <= 1
+
   var piece = List<u8>()
-  (outcome, _) =
+  (outcome, crashed) =
     tasks.race(() => Net.read(@output, edit piece, max_piece_bytes), () => @wait_for_crash())
   match outcome {
     :ok(_) => return piece
     :closed => return none
     :malformed => fail PipeError.broken
-    :timed_out | :canceled => if tasks.is_canceled() { fail PipeError.canceled }
+    :timed_out | :canceled => if not crashed or tasks.is_canceled() { fail PipeError.canceled }
   }
 
   match Net.read_some(@output, edit piece, max_piece_bytes) {
@@ -84,6 +109,14 @@ pub fn Filter.read(self) -> List<u8>? {
 // Waits for it to end, or returns none if the task is canceled. If it crashed, the processes that
 // it started are killed, so that none runs beside the next attempt.
 pub fn Filter.wait(self) -> Ending? {
+  claim if result is some(:exited(code)) {
+    last exec.wait_for_end returned :exited(seen) and code == seen
+  }
+
+  claim if result is some(:killed(signal)) {
+    last exec.wait_for_end returned :killed(seen) and signal == seen
+  }
+
   ending: Ending = match exec.wait_for_end(@child) {
     :exited(code) => :exited(code)
     :killed(signal) => :killed(signal)
@@ -96,9 +129,11 @@ pub fn Filter.wait(self) -> Ending? {
   ending
 }
 
-// Returns only if it crashes, or the task is canceled.
-pub fn Filter.wait_for_crash(self) {
-  if @wait() is some(:exited(0)) { _ = tasks.sleep(forever) }
+// Returns true once it crashes, or false if the task is canceled.
+pub fn Filter.wait_for_crash(self) -> Bool {
+  ending = @wait() else return false
+  if ending == :exited(0) { _ = tasks.sleep(forever) }
+  ending != :exited(0)
 }
 
 // Releases a filter that has ended, and returns how many bytes it left unread.

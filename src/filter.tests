@@ -42,3 +42,16 @@ test "a filter that ignores SIGTERM is killed" {
 test "a program that's missing doesn't start" {
   expect Filter.start(exec.any_program("convert")) fails StartError.failed(:missing)
 }
+
+test "a wait that's cut short isn't the end of the output" {
+  filter = start(Script { steps: [:sleep(1s), :stdout("late")] })
+  Exec.wait.answer_next(:timed_out)
+  expect filter.read() fails PipeError.canceled
+}
+
+test "a pipe that breaks after a crash isn't the end of the output" {
+  filter = start(Script { steps: [:stdout("one")], code: 3 })
+  Scripts.take.answer_next(:soon(1000))
+  Scripts.take.answer_next(:malformed)
+  expect filter.read() fails PipeError.broken
+}
