@@ -11,9 +11,14 @@ import ./spool { Spool }
 
 // What outlasts an attempt: the input so far, and the output that has been forwarded.
 pub type Streams { feeder: Feeder, sent: Spool }
+  claim every method {
+    @feeder.input.spool.stream.starts_with(old @feeder.input.spool.stream)
+  }
 
 // The feeding task's state. `bytes_fed` and `error` are about the current attempt.
 type Feeder { input: Input, bytes_fed: Int = 0, error: InputError? = none }
+  // What one attempt was fed is still there for the next.
+  claim every method { @input.spool.stream.starts_with(old @input.spool.stream) }
 
 pub type Outcome =
   | ended(Ending)
@@ -57,6 +62,15 @@ pub fn Streams.attempt(edit self, command: exec.Command) -> Report {
   claim if succeeds and result.outcome is :ended(:exited(0)) and scratch.reads_back() {
     @sent.stream == filter.output_so_far()
   }
+
+  // The filter's input stays open until all of ours was fed, or it has succeeded or been killed.
+  claim before Net.close(_) {
+    Input.next returned none or relay returned :ended(:exited(0)) or filter.has_killed_group()
+  }
+
+  claim if succeeds and result.outcome is not :ended(:exited(0)) { filter.has_killed_group() }
+
+  claim never uses Net except [Filter.read, Filter.write, Net.close, Filter.count_unread]
 
   @feeder.rewind()
   @sent.rewind()
@@ -133,6 +147,8 @@ fn Feeder.rewind(edit self) {
 
 // Returning cancels the relay, so this only returns early if the input fails.
 fn Feeder.run(edit self, running: Filter) {
+  proved require @input.spool.position == 0
+
   // A slow reader may keep the relay going long after a crash, and input can wait until then.
   tasks.cancel_when(() => @feed(running), () => { _ = running.wait_for_crash() }) catch e {
     if e is not :canceled {
@@ -147,6 +163,8 @@ fn Feeder.run(edit self, running: Filter) {
 
 // Input is read only as fast as the filter takes it.
 fn Feeder.feed(edit self, running: Filter) {
+  proved require @input.spool.position == 0
+
   // Each piece goes to the filter in order, and the filter's input only ends when ours has.
   claim before Filter.write(_, bytes) { last Input.next returned some(piece) and bytes == piece }
   claim before Input.next(_) { Input.next.calls.size == Filter.write.calls.size }
@@ -156,7 +174,15 @@ fn Feeder.feed(edit self, running: Filter) {
 
   claim before Filter.close_input(_) { last Input.next returned none }
 
+  // Together the pieces are the start of the stream, and all of it unless feeding is cut short.
+  claim if scratch.reads_back() { @input.spool.stream.starts_with(input.given_so_far()) }
+  claim if succeeds and scratch.reads_back() { @input.spool.stream == input.given_so_far() }
+
   while @input.next() is some(piece) {
+    invariant if scratch.reads_back() {
+      @input.spool.stream[..@input.spool.position] == input.given_so_far()
+    }
+
     count = running.write(piece)
     @bytes_fed += count
     if count < piece.size { fail InputError.canceled }

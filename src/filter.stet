@@ -52,7 +52,13 @@ pub fn Filter.start(command: exec.Command) -> Filter {
 }
 
 // Returns how many bytes went into the pipe, which is all of them unless the task is canceled.
-pub fn Filter.write(self, bytes: [u8]) -> Int { net.write_counted(@input_writer, bytes, forever).1 }
+pub fn Filter.write(self, bytes: [u8]) -> Int {
+  claim before net.write_counted(pipe, data, _) { identical(pipe, @input_writer) and data == bytes }
+  claim net.write_counted.calls.size == 1
+  claim last net.write_counted returned (_, count) and result == count
+
+  net.write_counted(@input_writer, bytes, forever).1
+}
 
 pub fn Filter.close_input(self) { Net.close(@input_writer) }
 
@@ -60,6 +66,8 @@ pub fn Filter.close_input(self) { Net.close(@input_writer) }
 pub spec fn output_so_far() -> [u8] {
   Filter.read.calls.flat_map(call => if call.result is some(some(piece)) { piece } else { [] })
 }
+
+pub spec fn has_killed_group() -> Bool { Exec.signal(kind: :kill, group: true) called }
 
 spec fn has_crashed() -> Bool {
   any Filter.wait(_) returned some(ending) { ending != :exited(0) }
@@ -116,6 +124,9 @@ pub fn Filter.wait(self) -> Ending? {
   claim if result is some(:killed(signal)) {
     last exec.wait_for_end returned :killed(seen) and signal == seen
   }
+
+  claim if result is some(ending) and ending != :exited(0) { has_killed_group() }
+  claim if result is none or result is some(:exited(0)) { Exec.signal never called }
 
   ending: Ending = match exec.wait_for_end(@child) {
     :exited(code) => :exited(code)

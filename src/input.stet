@@ -22,6 +22,11 @@ pub fn Input.rewind(edit self) {
   @spool.rewind()
 }
 
+// All the input that has been handed out so far.
+pub spec fn given_so_far() -> [u8] {
+  Input.next.calls.flat_map(call => if call.result is some(some(piece)) { piece } else { [] })
+}
+
 // Returns the current attempt's next bytes, or none at the end of the input. A cancel loses
 // nothing.
 pub fn Input.next(edit self) -> List<u8>? {

@@ -25,6 +25,7 @@ claim never uses files except [
 
 // Apart from the text of --help, no byte comes in or goes out without going through its spool.
 claim never uses Stdin except [Input.next]
+claim never uses Input.next except [attempt.Feeder.feed]
 claim never uses Stdout except [output.forward, cli.read, cli.report]
 
 // Runs a filter in a pipeline, and runs it again on the same input if it crashes.
@@ -87,7 +88,9 @@ fn run(command: exec.Command, program: Str, folder: Path, attempts: retry.Attemp
 }
 
 fn main() -> u8 {
-  claim if result == 0 { has_printed_a_success() }
+  claim if result == 0 { run returned 0 }
+  claim run.calls.size <= 1
+  claim never uses output.forward except [run]
 
   options = cli.read<Options>("repipe") catch e {
     _ = cli.report(e)
