@@ -47,9 +47,11 @@ pub fn Streams.attempt(edit self, command: exec.Command) -> Report {
   // A filter only starts once both the input and the output are back at their first byte.
   claim before Filter.start(_) { Input.rewind called and Spool.rewind.calls.size == 2 }
 
-  // The outcome is the relay's own, unless the input failed.
-  claim if succeeds and result.outcome is not :input_failed(_) {
-    last relay returned relayed and result.outcome == relayed
+  // The outcome is the relay's own, unless the input failed. Even that doesn't hide a mismatch.
+  claim if succeeds {
+    last relay returned relayed
+      and (result.outcome == relayed
+        or result.outcome is :input_failed(_) and relayed is not :mismatch(_))
   }
 
   // What goes downstream only ever continues what went before. If the output or the input fails, a
@@ -83,7 +85,12 @@ pub fn Streams.attempt(edit self, command: exec.Command) -> Report {
     (edit feeder) => feeder.run(running),
   )
 
-  outcome: Outcome = if @feeder.error is some(e) { :input_failed(e) } else { relayed }
+  outcome: Outcome = if @feeder.error is some(e) and relayed is not :mismatch(_) {
+    :input_failed(e)
+  } else {
+    relayed
+  }
+
   unread = if outcome is :ended(_) { running.finish() } else { running.stop() }
   Report {
     outcome,
@@ -105,6 +112,17 @@ fn relay(running: Filter, edit sent: Spool) -> Outcome {
   // A success means that the attempt's output was read to its end, and covers all that went out.
   claim if result is :ended(:exited(0)) {
     last Filter.read returned none and sent.position == sent.stream.size
+  }
+
+  // A mismatch ends the relay with the offset that was found, and nothing is forwarded after it.
+  claim before output.forward(_, _) { output.forward never failed }
+  claim every output.forward(_, _) failed e {
+    if e is Mismatch(mismatch) { result == :mismatch(mismatch) }
+  }
+
+  claim if result is :mismatch(mismatch) {
+    output.forward failed Mismatch(_)
+      or mismatch == :ends_early(sent.position) and sent.position < sent.stream.size
   }
 
   // The ending is the filter's own, and what's printed is what the stream has grown by.

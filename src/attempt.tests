@@ -59,3 +59,25 @@ test "an attempt whose output can't be read is no success, and its filter is sto
   expect streams.play([:stdout("ABC"), :sleep(1s)]).outcome == :pipe_failed(:broken)
   expect Stdout.out.is_empty() and Exec.signals.has(:term)
 }
+
+// An input that is silent, and fails just as the wait for it is canceled.
+type FailingStdin {}
+
+FailingStdin is Stdin {
+  forward read_into, open_file, stat_file
+
+  fn read(self, _max_bytes: Int) -> Stdin.read {
+    _ = tasks.sleep(forever)
+    :failed(:other)
+  }
+}
+
+test "a mismatch keeps its offset if the input fails at the same moment" {
+  Stdin.stays_open = true
+  var streams = Streams.create(".")
+  _ = streams.play([:stdout("ABC")], code: 1)
+  with Stdin = FailingStdin {} {
+    report = streams.play([:sleep(1s), :stdout("AXC"), :sleep(1h)])
+    expect report.outcome == :mismatch(:differs(1)) and report.bytes_written == 1
+  }
+}

@@ -73,6 +73,7 @@ spec fn has_printed_a_success() -> Bool {
 
 fn run(command: exec.Command, program: Str, folder: Path, attempts: retry.Attempts) -> u8 {
   claim if result == 0 { retry.run returned :ended(:exited(0)) }
+  claim if last retry.run returned :mismatch(_) { result == 123 }
   claim if result == 0 { has_printed_a_success() }
 
   var streams = Streams.create(folder) catch e {
@@ -88,7 +89,7 @@ fn run(command: exec.Command, program: Str, folder: Path, attempts: retry.Attemp
 }
 
 fn main() -> u8 {
-  claim if result == 0 { run returned 0 }
+  claim if last run returned code { result == code } else { result == 125 }
   claim run.calls.size <= 1
   claim never uses output.forward except [run]
 

@@ -43,6 +43,7 @@ fn signal_name(number: Int) -> Text {
 
 pub fn exit_code(outcome: Outcome) -> u8 {
   claim (result == 0) == (outcome is :ended(:exited(0)))
+  claim if outcome is :mismatch(_) { result == 123 }
 
   match outcome {
     :ended(:exited(code)) => u8(code)
