@@ -47,6 +47,11 @@ pub fn Input.next(edit self) -> List<u8>? {
   claim if succeeds and result is none { @has_ended and start == @spool.stream.size }
   claim @has_ended == (old @has_ended or Stdin.read returned :closed)
 
+  // Passing the spool limit is no reason to fail.
+  claim if fails {
+    Spool.replay failed _ or Stdin.read returned :failed(_) | :malformed | :timed_out | :canceled
+  }
+
   if @spool.backlog() > 0 {
     count = min(@spool.backlog(), max_piece_bytes)
     return @spool.replay(count) catch e { fail InputError.unreadable_spool(e) }

@@ -13,6 +13,7 @@ import ./output
 import ./report
 import ./retry
 import ./scratch { ScratchFile }
+import ./spool { Spool }
 
 // A spool's file only changes in the ways that its ScratchFile records.
 claim never uses files except [
@@ -22,6 +23,8 @@ claim never uses files except [
   ScratchFile.append,
   ScratchFile.clear,
 ]
+
+claim never uses Budget except [Spool.extend]
 
 // Apart from the text of --help, no byte comes in or goes out without going through its spool.
 claim never uses Stdin except [Input.next]

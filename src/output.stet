@@ -34,6 +34,9 @@ pub fn forward(edit sent: Spool, piece: [u8]) {
       and earlier[offset] != piece[offset - start]
   }
 
+  // Passing the spool limit is no reason to fail.
+  claim if fails OutputError(_) { io.write_stdout failed _ or Spool.replay failed _ }
+
   repeated = min(piece.size, sent.backlog())
   if repeated > 0 {
     offset = sent.position

@@ -11,6 +11,9 @@ pub type Attempts = Int where it >= 1, "has to be at least 1"
 // Only a filter that failed by itself is worth running again.
 fn is_crash(outcome: Outcome) -> Bool { outcome is :ended(ending) and ending != :exited(0) }
 
+// Whether a signal has asked us to stop.
+fn is_interrupted() -> Bool { tasks.is_canceled() }
+
 // Returns the last attempt's outcome. Fails if the filter can't be started.
 pub fn run(edit streams: Streams, command: exec.Command, max_attempts: Attempts) -> Outcome {
   proved require streams.can_replay()
@@ -29,6 +32,13 @@ pub fn run(edit streams: Streams, command: exec.Command, max_attempts: Attempts)
     }
   }
 
+  // A crash is only the last word if the attempts ran out, the spool has a gap or we were stopped.
+  claim if succeeds and result is :ended(ending) and ending != :exited(0) {
+    Streams.attempt.calls.size == max_attempts
+      or not streams.can_replay()
+      or last is_interrupted returned true
+  }
+
   // Over all the attempts, each byte of the forwarded stream is printed once.
   claim if succeeds and result is :ended(_) | :mismatch(_) {
     io.printed() is some(printed) and streams.forwarded() == (old streams).forwarded() + printed
@@ -42,7 +52,7 @@ pub fn run(edit streams: Streams, command: exec.Command, max_attempts: Attempts)
 
     latest = streams.attempt(command)
     log.say(report.attempt_line(number, latest))
-    if not is_crash(latest.outcome) or tasks.is_canceled() { return latest.outcome }
+    if not is_crash(latest.outcome) or is_interrupted() { return latest.outcome }
     if number >= max_attempts {
       log.say("giving up after {number.with_noun("attempt", "attempts")}")
       return latest.outcome

@@ -50,11 +50,18 @@ pub fn Spool.replay(edit self, count: Int) -> List<u8> {
 // spool is never whole again.
 pub fn Spool.extend(edit self, bytes: [u8]) {
   proved require @backlog() == 0
-  claim @stream == old @stream + bytes and @backlog() == 0
+  claim succeeds and @stream == old @stream + bytes and @backlog() == 0
   claim @is_whole == (old @is_whole and io.File.write_at returned _)
   claim before io.File.write_at(_, at, data) {
     at == old @size and data == bytes and Budget.reserve(count: bytes.size) returned true
   }
+
+  // It only gives up if the budget or the disk refuses, and it charges for the bytes just once.
+  claim if old @is_whole and not @is_whole {
+    Budget.reserve returned false or io.File.write_at failed _
+  }
+
+  claim before Budget.reserve(count) { count == bytes.size and Budget.reserve never called }
 
   if @is_whole and not save(edit @file, @size, bytes) {
     @is_whole = false
