@@ -6,6 +6,10 @@
   the disk space that a run takes.
 - **What is a crash?** Any exit code but 0, or death by a signal. A filter that uses exit code 1 as
   an answer, as grep does, is therefore run again, and its last exit code is passed on.
+- **Should SIGUSR1, SIGALRM and the like stop the filter too?** Today they end repipe as SIGKILL
+  does, so rule 6 doesn't protect the filter's children from them. Stet would catch them even where
+  the caller had them ignored, as a script that asks dd for its progress does, and that would end a
+  healthy run. So they're left alone.
 
 ## Rules that must always hold
 1. Every attempt gets the same input bytes in the same order, from the first byte.
@@ -27,6 +31,7 @@
 - If the filter succeeds without reading all of the input, the rest is left unread, as `head` does.
 - A retry starts as soon as the crashed attempt's output has been forwarded, with no delay.
 - An attempt that crashes may have written less than was forwarded. That's no mismatch.
+- A mismatch is reported even if the input fails at the same moment.
 - After a mismatch, the report's `wrote` is the offset. If standard output fails, it includes the
   piece that was being written.
 - Only standard input is replayed, and only standard output is checked. Standard error and other
@@ -35,7 +40,8 @@
 - The filter runs in a session of its own, so it can't open /dev/tty to ask for a password.
 - After a crash, the filter's process group is killed. After a success it's left alone, and repipe
   waits until the output is closed.
-- SIGINT, SIGTERM, SIGHUP and SIGQUIT stop the filter and then end repipe, with no retry. To stop a
-  filter, repipe sends its group SIGTERM, and SIGKILL once it has exited or 2 seconds have passed.
-- A process that leaves the filter's group isn't killed. If repipe itself gets SIGKILL, only the
+- SIGINT, SIGTERM, SIGHUP, SIGQUIT and SIGXCPU stop the filter and then end repipe, with no retry,
+  unless they were ignored when it started. To stop a filter, repipe sends its group SIGTERM, and
+  SIGKILL once it has exited or 2 seconds have passed.
+- A process that leaves the filter's group isn't killed. If any other signal ends repipe, only the
   filter's first process is. Those that survive see their input end.

@@ -4,6 +4,7 @@ import exec
 import io
 import settings
 import sockets
+import unix
 import ./attempt { Streams }
 import ./budget { Allowance, Budget }
 import ./filter
@@ -63,6 +64,9 @@ ByteCount is FromText {
   }
 }
 
+// The filter has a session of its own, so the terminal's signals only reach it through us.
+const stop_signals: List<unix.SignalKind> = [:int, :term, :hup, :quit, :xcpu]
+
 // After a signal, there has to be time to finish a write and then to stop the filter.
 const shutdown_time = filter.grace + 5s
 
@@ -104,8 +108,7 @@ fn main() -> u8 {
   command = exec.any_program(options.program.setting(), options.arguments.texts())
   folder = options.spool_dir?.path() else io.temp_folder()
 
-  // The filter has a session of its own, so the terminal's signals only reach it through us.
-  (exit_code, received) = sockets.until_signal([:int, :term, :hup, :quit], shutdown_time, () => {
+  (exit_code, received) = sockets.until_signal(stop_signals, shutdown_time, () => {
     with Budget = Allowance.new(options.spool_limit.bytes) {
       run(command, options.program.text(), folder, options.attempts)
     }

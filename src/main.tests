@@ -183,9 +183,17 @@ test "a retry that passes the limit is still checked, and streams to its end" wi
   })
 }
 
+const signal_exit_codes: List<(unix.SignalKind, Int)> = [
+  (:hup, 129),
+  (:int, 130),
+  (:quit, 131),
+  (:term, 143),
+  (:xcpu, 152),
+]
+
 test "a signal stops the filter, which isn't run again" with scenarios {
   with_tool(() => {
-    (signal, exit_code) = each((unix.SignalKind.term, 143), (unix.SignalKind.int, 130))
+    (signal, exit_code) = each(signal_exit_codes)
     steps: List<exec.ScriptStep> = [:stdout("A"), :read_to_end, :stdout("B")]
     Exec.register("convert", Script { steps, ignores_signals: each(false, true) })
     process = start_command("convert")

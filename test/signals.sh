@@ -5,13 +5,14 @@ set -eu
 
 mkfifo ready silent stalled
 exec 8<> silent 9<> stalled
+ulimit -c 0
 
-# Sends SIGTERM to the program in the background once its filter is ready, and saves its exit code.
+# Sends a signal to the program in the background once its filter is ready, and saves its exit code.
 terminate() {
   local code=0
   read -r < ready
   sleep 0.2
-  kill -TERM $!
+  kill "-$1" $!
   wait $! || code=$?
   echo "$code" > code
 }
@@ -19,23 +20,42 @@ terminate() {
 # The filter can clean up. A process of its that ignores SIGTERM is killed before its input ends.
 cat > careful <<'END'
 #!/bin/sh
+trap ': > cleaned; exit 1' TERM
 exec 3<&0
 flock held sh -c 'trap "" TERM; echo > ready; while read line; do :; done; : > committed' <&3 &
-trap ': > cleaned; exit 1' TERM
 wait
 END
 chmod +x careful
-"$PROGRAM" ./careful < silent 2> err &
-terminate
-expect_code 143
-expect_line "attempt 1: read 0 bytes, wrote 0 (0 new): interrupted"
-flock -w 10 held true
-[ -e cleaned ]
-[ ! -e committed ]
+
+expect_stopped() {
+  flock -w 10 held true || fail "$1: the filter's child is still running"
+  [ ! -e committed ] || fail "$1: the filter's child saw its input end"
+  rm cleaned || fail "$1: the filter had no chance to clean up"
+}
+
+for signal in INT TERM HUP QUIT XCPU; do
+  # A background job ignores SIGINT and SIGQUIT, and under nohup it ignores SIGHUP too.
+  env --default-signal "$PROGRAM" ./careful < silent 2> err &
+  terminate $signal
+  expect_stopped "SIG$signal"
+  expect_code $((128 + $(kill -l $signal)))
+  expect_line "attempt 1: read 0 bytes, wrote 0 (0 new): interrupted"
+  [ "$(wc -l < err)" = 1 ] || fail "$(cat err)"
+done
+
+# It's the same when repipe has a reason of its own to stop the filter.
+speak='{ read line < ready; echo B; } & exec ./careful'
+repipe sh -c "mkdir first 2>&- && echo A && exit 1; $speak" < silent > out
+expect_stopped "a mismatch"
+expect_code 123
+
+repipe sh -c "$speak" < silent > /dev/full
+expect_stopped "a failed write"
+expect_code 125
 
 # A reader that has stalled doesn't keep the run from stopping.
 "$PROGRAM" sh -c 'echo > ready; exec yes' < silent > stalled 2> err &
-terminate
+terminate TERM
 expect_code 143
 grep -q 'attempt 1: .*: interrupted$' err || fail "$(cat err)"
 
