@@ -1,8 +1,10 @@
 // These tests run the real main on a simulated machine. The scripts in test/ use real processes.
 import exec { Script }
 import io
+import tasks
 import unix
 import server/scenarios { CommandResult, run_command, start_command }
+import ./plans { Attempt, Plan }
 
 fn with_tool(scene: fn()) { scenarios.run(main, autostart: false, scene) }
 
@@ -146,6 +148,56 @@ test "any three attempts match a simple model" (plays: [Play; 3]) with scenarios
     }
 
     for attempt in 0..Exec.calls.size { expect Exec.stdin_of(attempt) == "abc" }
+  })
+}
+
+fn expect_as_modeled(plan: Plan) {
+  process = start_command(plan.arguments())
+  _ = tasks.sleep(plans.attempt_time / 4)
+  var is_open = true
+  for attempt in plan.attempts {
+    if is_open { process.type_bytes(attempt.arrives) }
+    if is_open and attempt.ends_input {
+      process.close_input()
+      is_open = false
+    }
+
+    if process.wait_for_exit(plans.attempt_time) is not none { break }
+  }
+
+  exit_code = process.exit_code() else panic("the run hangs")
+  expect CommandResult { exit_code, stdout: process.stdout(), stderr: process.stderr() }
+    == plan.expected()
+}
+
+test "any run has the model's output, reports and exit code" (plan: Plan) with scenarios {
+  scenarios.run(main, autostart: false, other_programs: _ => plan.act(Exec.calls.size), () => {
+    expect_as_modeled(plan)
+  })
+}
+
+// Generated runs seldom get this far, or meet the limit exactly.
+test "a run of four attempts matches the model at each limit" with scenarios {
+  run_as_written()  // The model is of these arguments.
+  plan = Plan {
+    max_attempts: 4,
+    limit: plans.Limit(each(0..=15)),
+    attempts: [
+      Attempt { arrives: [0, 1], wants: 1, pieces: [2], ending: :terminated },
+      Attempt { arrives: [2], pieces: [1, 3], ending: :exits_1 },
+      Attempt { arrives: [3, 4], wants: 0, pieces: [3], ending: :interrupted },
+      Attempt {
+        arrives: [255],
+        ends_input: true,
+        pieces: each([3], [3, 5]),
+        flaws: each([], [3]),
+        ending: each(:success, :exits_255),
+      },
+    ],
+  }
+
+  scenarios.run(main, autostart: false, other_programs: _ => plan.act(Exec.calls.size), () => {
+    expect_as_modeled(plan)
   })
 }
 

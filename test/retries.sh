@@ -27,6 +27,20 @@ expect_line "attempt 3: read 2500000 bytes, wrote 2500000 (1499999 new): killed 
 expect_line "attempt 4: read 3000000 bytes, wrote 3000000 (500000 new): succeeded"
 for seen in seen.*; do cmp -n "$(wc -c < "$seen")" "$seen" in; done
 
+# The counts are exact on each side of a full pipe, and of a piece. The fakes can't show that.
+sizes="0 1 65535 65536 65537 131071 131072 131073 2999999 3000000"
+plan $sizes
+repipe -n 11 ./flaky < in | cmp - in
+expect_code 0
+number=0 sent=0
+for size in $sizes; do
+  number=$((number + 1))
+  counts="read $size bytes, wrote $size ($((size - sent)) new)"
+  expect_line "attempt $number: $counts: killed by SIGKILL"
+  head -c "$size" in | cmp - "seen.$number"
+  sent=$size
+done
+
 # The last crash's output is forwarded in full, and its signal is in the exit code.
 plan 10 200000
 repipe -n 2 ./flaky < in > out
