@@ -1,0 +1,42 @@
+#!/bin/bash
+# Memory doesn't grow with the stream, whichever side is slow.
+set -eu
+. "$(dirname "$0")/helpers.sh"
+
+max_kib=$((16 * 1024))
+
+# A filter ends with this, which saves the most memory that its parent has held so far.
+measure='[ /proc/$PPID/exe -ef "$PROGRAM" ] && grep VmHWM /proc/$PPID/status > peak'
+
+expect_small() {
+  local kib
+  expect_code 0
+  read -r _ kib _ < peak
+  rm peak
+  [ "$kib" -le $max_kib ] || fail "repipe took $kib KiB"
+}
+
+zeros() { head -c "$1" /dev/zero; }
+
+# A stream that's spooled, replayed and compared.
+zeros 100M | repipe -d . sh -c "cat; mkdir first 2>&- && exit 1; $measure" > /dev/null
+expect_line "attempt 2: read 104857600 bytes, wrote 104857600 (0 new): succeeded"
+expect_small
+
+# One that goes on far past the limit.
+zeros 1G | repipe -l 1M sh -c "cat; $measure" > /dev/null
+expect_line "attempt 1: read 1073741824 bytes, wrote 1073741824 (1073741824 new): succeeded"
+expect_small
+
+# One that comes a byte at a time, in case something is kept for each piece.
+dd if=/dev/zero bs=1 count=500K status=none \
+  | repipe sh -c "dd bs=1 status=none; $measure" > /dev/null
+expect_small
+
+# A reader that stalls, a filter that's slow to read, and one that has closed its input.
+zeros 100M | repipe -d . sh -c "cat; $measure" | { sleep 1; cat > /dev/null; }
+expect_small
+zeros 100M | repipe -d . sh -c "sleep 1; cat; $measure" > /dev/null
+expect_small
+zeros 100M | repipe -d . sh -c "exec <&-; sleep 1; $measure"
+expect_small
