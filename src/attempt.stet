@@ -72,6 +72,9 @@ pub fn Streams.attempt(edit self, command: exec.Command) -> Report {
 
   claim if succeeds and result.outcome is not :ended(:exited(0)) { filter.has_killed_group() }
 
+  // There's one filter, and nothing else uses its pipes.
+  claim Filter.start.calls.size <= 1
+  claim never uses Filter.write except [Feeder.feed]
   claim never uses Net except [Filter.read, Filter.write, Net.close, Filter.count_unread]
 
   @feeder.rewind()

@@ -25,6 +25,7 @@ claim never uses files except [
   ScratchFile.clear,
 ]
 
+// Only spooling counts toward the limit.
 claim never uses Budget except [Spool.extend]
 
 // Apart from the text of --help, no byte comes in or goes out without going through its spool.

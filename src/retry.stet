@@ -5,6 +5,7 @@ import tasks
 import ./attempt { Outcome, Streams }
 import ./log
 import ./report
+import ./spool { Spool }
 
 pub type Attempts = Int where it >= 1, "has to be at least 1"
 
@@ -23,6 +24,9 @@ pub fn run(edit streams: Streams, command: exec.Command, max_attempts: Attempts)
       and result == latest.outcome
       and streams.forwarded() == left.forwarded()
   }
+
+  // Every attempt has the same spools.
+  claim never uses Spool.create
 
   // Nothing runs after a success, a mismatch or a failure of our own.
   claim before Streams.attempt(_, _) {
