@@ -39,25 +39,52 @@ wrote, and how many of those were new. If the filter is itself a pipeline, run i
 | the filter's | It crashed with no attempts left, or its retry was refused. A signal gives 128 plus its number. |
 
 ## What's proved
-The first three assume that the spool's files read back what was written to them.
+The rules are numbered as in NOTES.md. What's said here of replayed or compared bytes assumes that
+the disk reads back what was written to it.
 
-- Of each piece of output, exactly the part beyond what was already forwarded is written, and only
-  if the part before it repeats what was forwarded.
-- A mismatch names the first byte that differs, and none of that piece is forwarded.
-- Each attempt is fed the input in order with no gap, from its first byte. Feeding only closes the
-  filter's input once the real input has ended, and all of it has been fed.
-- No attempt starts once a byte of input or output has gone unsaved. No more is ever saved than the
-  limit allows.
-- There are at most N attempts, and only a crash is followed by another.
-- An attempt only counts as a success if its output was read to its end, and covers all that was
-  forwarded.
+- **The spool.** When an attempt starts, every byte of input and output so far has been written to
+  its place in a spool file, and repipe hasn't changed it since.
+- **Input (rule 1).** Each attempt is fed the same input, in order and with no gap, from its first
+  byte. Nothing else in repipe reads standard input or writes to the filter.
+- **Output (rule 2).** Of each piece of output, exactly the part beyond what was already forwarded
+  is written, and only if the part before it repeats what was forwarded. Nothing else in repipe
+  writes to standard output, apart from `--help`.
+- **Mismatches (rule 3).** A mismatch names the first byte that differs, or where a successful
+  attempt's output ended too soon. Nothing more is forwarded, and the exit code is 123.
+- **Retries (rule 4).** There are at most N attempts, and only a crash is followed by another. A
+  crash is always retried, unless the attempts have run out, a byte has gone unsaved or repipe has
+  been told to stop.
+- **The limit (rule 4).** No more is saved than the limit allows. A byte only goes unsaved once the
+  limit or the disk has refused one. That fails no read or write of the stream, and no attempt
+  starts after it.
+- **Success (rule 5).** A run only exits with 0 if its last attempt did, that attempt's output was
+  read to its end, and what the whole run printed is exactly that output.
+- **Stopping (rule 6).** repipe only closes the filter's input once the real input has ended and all
+  of it has been fed, or the filter has succeeded, or its group has been sent SIGKILL.
+
+### Where the proofs stop
+- They're about the calls that repipe makes. That pipes deliver their bytes, and that SIGKILL kills,
+  is up to the system.
+- They don't say that a run makes progress, or ends.
+- A write to standard output that fails or is interrupted may have written part of its piece.
+- They leave out what a signal or a panic does. Either replaces the exit code, and the filter's
+  input closes whenever repipe ends.
+- They take the limit and N as given. Reading those from the command line is only tested.
+
+Arithmetic and indexes that the compiler can't prove safe are checked at run time, and so are two
+assumptions about the child process in src/filter.stet. A failed check ends repipe with 101.
 
 ## What's only tested
-- That those parts add up to the right output, exit code and report. Whole runs are compared with a
-  simple model, and run under simulated faults.
-- That a crash is retried whenever it may be, and that streaming goes on past the limit.
-- All that depends on the system: slow readers, filters that close their input, the count of bytes
-  read, leftover processes, signals and a spool that can't be written. The scripts in test/ try those
-  with real processes, and with a spool of 1 GiB.
-
-Memory was measured by hand. It stayed under 14 MB while 5 GiB were streamed and replayed.
+- **The messages, the reports' counts and the other exit codes.** Generated runs are compared with a
+  simple model. They vary the input and when it arrives, how much of it the filter reads, the number
+  of attempts, the limit, and how each attempt ends, including by a signal. Other runs have
+  simulated faults.
+- **The count of bytes read.** A simulated filter takes all that it's offered, so only the scripts
+  in test/ check that unread bytes are left out.
+- **Signals (rule 6).** Each of the five that stop the filter is tried in a simulation, and on real
+  processes.
+- **No deadlock (rule 7).** The scripts try slow readers, silent writers, filters that close their
+  input, leftover processes, a spool that can't be written and a spool of 1 GiB.
+- **Memory (rule 7).** test/memory.sh fails if repipe's peak passes 16 MiB while it replays 100 MiB,
+  streams 1 GiB, gets its input a byte at a time, or waits for a stalled reader or filter. It takes
+  about 3 MiB.
