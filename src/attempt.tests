@@ -53,6 +53,14 @@ test "a filter doesn't see the end of an input that failed" {
   expect Stdout.out.is_empty()
 }
 
+test "the input that came before a failure still goes through the filter" {
+  Stdin.read.answer_next(:ok(copy "abc".bytes))
+  Stdin.read.answer_next(:failed(:other))
+  var streams = Streams.create(".")
+  report = streams.play([:read_until("c"), :sleep(1ms), :stdout("ABC"), :read_to_end, :stdout("D")])
+  expect Stdout.out == "ABC".bytes and report.outcome == :input_failed(:unreadable(:other))
+}
+
 test "an attempt whose output can't be read is no success, and its filter is stopped" {
   Scripts.take.answer_next(:malformed)
   var streams = Streams.create(".")
