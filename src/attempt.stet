@@ -47,16 +47,18 @@ pub fn Streams.attempt(edit self, command: exec.Command) -> Report {
   // A filter only starts once both the input and the output are back at their first byte.
   claim before Filter.start(_) { Input.rewind called and Spool.rewind.calls.size == 2 }
 
-  // The outcome is the relay's own, unless the input failed. Even that doesn't hide a mismatch.
+  // The outcome is the relay's own, except that a failed input is blamed for a filter that didn't
+  // finish. So it never hides a success, a mismatch or lost output.
   claim if succeeds {
     last relay returned relayed
       and (result.outcome == relayed
-        or result.outcome is :input_failed(_) and relayed is not :mismatch(_))
+        or result.outcome is :input_failed(_)
+          and relayed is not :ended(:exited(0)) | :mismatch(_) | :output_failed(_))
   }
 
-  // What goes downstream only ever continues what went before. If the output or the input fails, a
-  // write may have been cut short.
-  claim if succeeds and result.outcome is not :output_failed(_) | :input_failed(_) {
+  // What goes downstream only ever continues what went before, and all of it is written unless the
+  // output fails.
+  claim if succeeds and result.outcome is not :output_failed(_) {
     io.printed() is some(printed) and @sent.stream == old @sent.stream + printed
   }
 

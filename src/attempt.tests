@@ -89,3 +89,64 @@ test "a mismatch keeps its offset if the input fails at the same moment" {
     expect report.outcome == :mismatch(:differs(1)) and report.bytes_written == 1
   }
 }
+
+type Millis = Int where 0 <= it <= 10_000
+type Pause = Int where 0 <= it <= 1500
+type Pauses = List<Pause> where it.size <= 5
+
+// An input that fails at a given time, once it has nothing more to give.
+type BreakingStdin { fails_at: MonotonicTime }
+
+BreakingStdin is Stdin {
+  forward read_into, open_file, stat_file
+
+  fn read(self, max_bytes: Int) -> Stdin.read {
+    answer = Stdin.read(max_bytes)
+    if answer is not :closed { return answer }
+    if tasks.sleep(@fails_at - Clock.monotonic()) is :woke { :failed(:other) } else { :canceled }
+  }
+}
+
+// A reader that's slow to take each piece.
+type SlowStdout { delay: Duration }
+
+SlowStdout is Stdout {
+  forward write, flush
+
+  fn write_unbuffered(self, data: [u8], more_ms: Int) -> Stdout.write_unbuffered {
+    if tasks.sleep(@delay) is not :woke { return :canceled }
+    Stdout.write_unbuffered(data, more_ms)
+  }
+}
+
+type LastStep = succeed | crash | wait_for_more
+
+test "whenever the input fails, and however slow the reader, all that the filter writes comes out" (
+  fails_after: Millis,
+  reader_delay: Millis,
+  pauses: Pauses,
+  last_step: LastStep,
+) {
+  var steps: List<ScriptStep> = [:read_until("c")], expected = ""
+  for number, pause in pauses {
+    steps.extend([:sleep(Duration.from_ms(pause)), :stdout("{number}")])
+    expected.add("{number}")
+  }
+
+  if last_step is :wait_for_more { steps.extend([:read_to_end, :stdout("saw the end")]) }
+
+  var streams = Streams.create(".")
+  fails_at = Clock.monotonic() + Duration.from_ms(fails_after)
+  report = with Stdin = BreakingStdin { fails_at },
+      Stdout = SlowStdout { delay: Duration.from_ms(reader_delay) } {
+    streams.play(steps, code: if last_step is :crash { 1 } else { 0 })
+  }
+
+  expect Stdout.out == expected.bytes and report.bytes_new == expected.size
+  has_failed = streams.feeder.error is not none
+  expect report.outcome == match last_step {
+    :succeed => Outcome.ended(:exited(0))
+    :crash if not has_failed => :ended(:exited(1))
+    :crash | :wait_for_more => :input_failed(:unreadable(:other))
+  }
+}

@@ -44,7 +44,7 @@ pub fn run(edit streams: Streams, command: exec.Command, max_attempts: Attempts)
   }
 
   // Over all the attempts, each byte of the forwarded stream is printed once.
-  claim if succeeds and result is :ended(_) | :mismatch(_) {
+  claim if succeeds and result is not :output_failed(_) {
     io.printed() is some(printed) and streams.forwarded() == (old streams).forwarded() + printed
   }
 
