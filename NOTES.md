@@ -31,7 +31,10 @@
 - If the filter succeeds without reading all of the input, the rest is left unread, as `head` does.
 - A retry starts as soon as the crashed attempt's output has been forwarded, with no delay.
 - An attempt that crashes may have written less than was forwarded. That's no mismatch.
-- A mismatch is reported even if the input fails at the same moment.
+- If the input fails, the filter still gets all that had arrived, but never sees its input end. Its
+  output is forwarded until it ends or has been silent for 2 seconds, not counting waits for the
+  reader. If it succeeds, so does the run. Otherwise the run ends with 125 and no retry.
+- A failed input never hides a mismatch, or a failure of standard output.
 - After a mismatch, the report's `wrote` is the offset. If standard output fails, it includes the
   piece that was being written.
 - Only standard input is replayed, and only standard output is checked. Standard error and other

@@ -5,6 +5,7 @@ import io
 import tasks
 import ./filter { Ending, Filter, PipeError }
 import ./input { Input, InputError }
+import ./outage { Outage, OutageState }
 import ./output { Mismatch, OutputError }
 import ./scratch
 import ./spool { Spool }
@@ -84,16 +85,17 @@ pub fn Streams.attempt(edit self, command: exec.Command) -> Report {
   already_sent = @sent.size
 
   running = Filter.start(command)
-  relayed = tasks.cancel_when_with(
-    edit @feeder,
-    () => relay(running, edit @sent),
-    (edit feeder) => feeder.run(running),
-  )
+  relayed = with Outage = OutageState.new() {
+    tasks.cancel_when_with(
+      edit @feeder,
+      () => relay(running, edit @sent),
+      (edit feeder) => feeder.run(running),
+    )
+  }
 
-  outcome: Outcome = if @feeder.error is some(e) and relayed is not :mismatch(_) {
-    :input_failed(e)
-  } else {
-    relayed
+  outcome: Outcome = match relayed {
+    :ended(:exited(0)) | :mismatch(_) | :output_failed(_) => relayed
+    else => if @feeder.error is some(e) { :input_failed(e) } else { relayed }
   }
 
   unread = if outcome is :ended(_) { running.finish() } else { running.stop() }
@@ -141,14 +143,14 @@ fn relay(running: Filter, edit sent: Spool) -> Outcome {
   }
 
   {
-    while running.read() is some(piece) {
+    while outage.limit_wait(() => running.read()) is some(piece) {
       invariant io.printed() is some(printed) and sent.stream == old sent.stream + printed
       invariant if scratch.reads_back() { sent.stream[..sent.position] == filter.output_so_far() }
 
       output.forward(edit sent, piece)
     }
 
-    ending = running.wait() else fail PipeError.canceled
+    ending = outage.limit_wait(() => running.wait()) else fail PipeError.canceled
     if ending == :exited(0) { output.check_complete(sent) }
     Outcome.ended(ending)
   } catch e {
@@ -168,7 +170,8 @@ fn Feeder.rewind(edit self) {
   @error = none
 }
 
-// Returning cancels the relay, so this only returns early if the input fails.
+// Returning would cancel the relay, so this waits until it's canceled itself. If the input fails,
+// the filter is left to finish with what it was given, and its own input stays open.
 fn Feeder.run(edit self, running: Filter) {
   proved require @input.spool.position == 0
 
@@ -176,7 +179,7 @@ fn Feeder.run(edit self, running: Filter) {
   tasks.cancel_when(() => @feed(running), () => { _ = running.wait_for_crash() }) catch e {
     if e is not :canceled {
       @error = e
-      return
+      Outage.begin()
     }
   }
 

@@ -61,6 +61,14 @@ test "the input that came before a failure still goes through the filter" {
   expect Stdout.out == "ABC".bytes and report.outcome == :input_failed(:unreadable(:other))
 }
 
+test "once the input has failed, a filter that's silent for 2 seconds is stopped" {
+  Stdin.read.answer_next(:failed(:other))
+  var streams = Streams.create(".")
+  report = streams.play([:sleep(1.9s), :stdout("A"), :sleep(2.1s), :stdout("B")])
+  expect Stdout.out == "A".bytes and report.outcome == :input_failed(:unreadable(:other))
+  expect Exec.signals.has(:term)
+}
+
 test "an attempt whose output can't be read is no success, and its filter is stopped" {
   Scripts.take.answer_next(:malformed)
   var streams = Streams.create(".")

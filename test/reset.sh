@@ -31,6 +31,11 @@ repipe_until_reset sh -c 'cat && : > committed' | cmp - in
 expect_code 125
 [ ! -e committed ] || fail "the filter saw its input end"
 
+# One that has closed its output isn't waited for forever either.
+repipe_until_reset sh -c 'exec cat > out'
+expect_code 125
+cmp out in
+
 # A filter that needs no more than that succeeds, however long the reader stalls.
 repipe_until_reset head -c 100000 | { sleep 5; cat; } | cmp - in
 expect_code 0
