@@ -57,6 +57,11 @@ pub fn Streams.attempt(edit self, command: exec.Command) -> Report {
           and relayed is not :ended(:exited(0)) | :mismatch(_) | :output_failed(_))
   }
 
+  // A failed input is never retried, since a socket that was reset looks next time as if it ended.
+  claim if succeeds and result.outcome is :ended(ending) and ending != :exited(0) {
+    every Feeder.feed(_, _) failed e { e is :canceled }
+  }
+
   // What goes downstream only ever continues what went before, and all of it is written unless the
   // output fails.
   claim if succeeds and result.outcome is not :output_failed(_) {
@@ -174,6 +179,7 @@ fn Feeder.rewind(edit self) {
 // the filter is left to finish with what it was given, and its own input stays open.
 fn Feeder.run(edit self, running: Filter) {
   proved require @input.spool.position == 0
+  claim every Feeder.feed(_, _) failed e { e is :canceled or @error == e }
 
   // A slow reader may keep the relay going long after a crash, and input can wait until then.
   tasks.cancel_when(() => @feed(running), () => { _ = running.wait_for_crash() }) catch e {
@@ -199,6 +205,7 @@ fn Feeder.feed(edit self, running: Filter) {
   }
 
   claim before Filter.close_input(_) { last Input.next returned none }
+  claim every Input.next(_) failed e { fails InputError(passed) and passed == e }
 
   // Together the pieces are the start of the stream, and all of it unless feeding is cut short.
   claim if scratch.reads_back() { @input.spool.stream.starts_with(input.given_so_far()) }

@@ -36,6 +36,10 @@ repipe_until_reset sh -c 'exec cat > out'
 expect_code 125
 cmp out in
 
+# A crash isn't retried, or the next attempt would read on past the failure, and find an end there.
+repipe_until_reset sh -c 'mkdir first 2>&- || exec cat; head -c 100000; sleep 1; exit 1' | cmp - in
+expect_code 125
+
 # A filter that needs no more than that succeeds, however long the reader stalls.
 repipe_until_reset head -c 100000 | { sleep 5; cat; } | cmp - in
 expect_code 0
