@@ -41,6 +41,10 @@ pub fn Streams.can_replay(self) -> Bool { @feeder.input.spool.is_whole and @sent
 
 pub spec fn Streams.forwarded(self) -> [u8] { @sent.stream }
 
+spec fn has_input_failed() -> Bool {
+  any Feeder.feed(_, _) failed e { e is not :canceled }
+}
+
 // Fails only if the filter can't be started.
 pub fn Streams.attempt(edit self, command: exec.Command) -> Report {
   proved require @can_replay()
@@ -57,9 +61,12 @@ pub fn Streams.attempt(edit self, command: exec.Command) -> Report {
           and relayed is not :ended(:exited(0)) | :mismatch(_) | :output_failed(_))
   }
 
+  // The input is only blamed if it failed, so that can't cost a crash its retry.
+  claim if succeeds and result.outcome is :input_failed(_) { has_input_failed() }
+
   // A failed input is never retried, since a socket that was reset looks next time as if it ended.
   claim if succeeds and result.outcome is :ended(ending) and ending != :exited(0) {
-    every Feeder.feed(_, _) failed e { e is :canceled }
+    not has_input_failed()
   }
 
   // What goes downstream only ever continues what went before, and all of it is written unless the
@@ -115,6 +122,7 @@ pub fn Streams.attempt(edit self, command: exec.Command) -> Report {
 // Forwards the filter's output, and then waits for it to end.
 fn relay(running: Filter, edit sent: Spool) -> Outcome {
   proved require sent.position == 0
+  claim result is not :input_failed(_)
 
   // Each piece that's read is handed on once, before the next is read.
   claim before output.forward(_, bytes) { last Filter.read returned some(piece) and bytes == piece }
@@ -179,7 +187,7 @@ fn Feeder.rewind(edit self) {
 // the filter is left to finish with what it was given, and its own input stays open.
 fn Feeder.run(edit self, running: Filter) {
   proved require @input.spool.position == 0
-  claim every Feeder.feed(_, _) failed e { e is :canceled or @error == e }
+  claim if has_input_failed() { @error is not none } else { @error == old @error }
 
   // A slow reader may keep the relay going long after a crash, and input can wait until then.
   tasks.cancel_when(() => @feed(running), () => { _ = running.wait_for_crash() }) catch e {
