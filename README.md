@@ -21,7 +21,8 @@ Build it with `stet build -o tmp/repipe`. This filter is killed on its first att
 
 Each attempt gets such a line on standard error. It says how many bytes the filter read, how many it
 wrote, and how many of those were new. If the filter is itself a pipeline, run it with
-`bash -o pipefail -c`, or the shell may hide a crash.
+`bash -o pipefail -c`, or the shell may hide a crash. Only standard input is replayed, so give the
+filter any other input as a file, and not as `<(command)`, which a second attempt would find empty.
 
 | Option | Meaning |
 |-|-|
@@ -52,8 +53,10 @@ the disk reads back what was written to it.
 - **Mismatches (rule 3).** A mismatch names the first byte that differs, or where a successful
   attempt's output ended too soon. Nothing more is forwarded, and the exit code is 123.
 - **Retries (rule 4).** There are at most N attempts, and only a crash is followed by another. A
-  crash is always retried, unless the attempts have run out, a byte has gone unsaved or repipe has
-  been told to stop.
+  crash is always retried, unless the attempts have run out, a byte has gone unsaved, the input has
+  failed or repipe has been told to stop.
+- **A failed input.** No attempt starts after it, and it never hides a success or a mismatch. All
+  the output that's counted as forwarded was written, unless standard output failed too.
 - **The limit (rule 4).** No more is saved than the limit allows. A byte only goes unsaved once the
   limit or the disk has refused one. That fails no read or write of the stream, and no attempt
   starts after it.
@@ -65,6 +68,8 @@ the disk reads back what was written to it.
 ### Where the proofs stop
 - They're about the calls that repipe makes. That pipes deliver their bytes, and that SIGKILL kills,
   is up to the system.
+- They don't protect a process that has left the filter's group, as `timeout` does in a script, or
+  one that a successful filter left running. Either may see its input end early.
 - They don't say that a run makes progress, or ends.
 - A write to standard output that fails or is interrupted may have written part of its piece.
 - They leave out what a signal or a panic does. Either replaces the exit code, and the filter's
@@ -81,10 +86,14 @@ assumptions about the child process in src/filter.stet. A failed check ends repi
   simulated faults.
 - **The count of bytes read.** A simulated filter takes all that it's offered, so only the scripts
   in test/ check that unread bytes are left out.
+- **Finishing after a failed input.** That the filter gets to convert what had arrived is tried with
+  generated timings, and on a real socket that's reset.
 - **Signals (rule 6).** Each of the five that stop the filter is tried in a simulation, and on real
   processes.
 - **No deadlock (rule 7).** The scripts try slow readers, silent writers, filters that close their
-  input, leftover processes, a spool that can't be written and a spool of 1 GiB.
+  input, leftover processes, a spool that can't be written and a spool of 1 GiB. One deadlock is
+  known: a caller that won't read until it has written everything, with a filter that has closed
+  its input (see NOTES.md).
 - **Memory (rule 7).** test/memory.sh fails if repipe's peak passes 16 MiB while it replays 100 MiB,
   streams 1 GiB, gets its input a byte at a time, or waits for a stalled reader or filter. It takes
   about 3 MiB.
