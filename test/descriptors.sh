@@ -1,0 +1,22 @@
+#!/bin/bash
+# Filters whose arguments name a descriptor, as <(command) and >(command) do.
+set -eu
+. "$(dirname "$0")/helpers.sh"
+
+# A second attempt would find the list empty, and let b through.
+remove='if mkdir once 2>&-; then grep -vf "$1" | head -n 1; exit 1; fi; grep -vf "$1"'
+printf 'a\nb\nc\n' | repipe sh -c "$remove" sh /dev/fd/7 7< <(echo b) > out
+[ "$(cat out)" = a ] || fail "the output is $(cat out)"
+expect_code 1
+expect_line "retries are off: /dev/fd/7 can't be replayed"
+expect_line "retry refused: /dev/fd/7 can't be replayed"
+
+# The first attempt can use them as usual.
+printf 'a\nb\nc\n' | repipe grep -vf <(echo b) > out
+expect_code 0
+[ "$(cat out)" = $'a\nc' ]
+
+# A side output isn't written twice.
+{ echo a | repipe sh -c 'cat > "$1"; exit 9' sh >(cat >&3); } 3>&1 | cat > out
+expect_code 9
+[ "$(cat out)" = a ]
