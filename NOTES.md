@@ -24,9 +24,6 @@
   only then reads, deadlocks if the output fills its pipes, against rule 7. Spooling the rest would
   release it, but a long input would then pass the limit and lose its retries. Likewise, the
   consumer only sees the output end when the run does, even if the filter closed it earlier.
-- **Should a retry be refused if the filter inherits another pipe?** In `repipe grep -vf <(list)`,
-  a second attempt finds the list already read. If the forwarded bytes still match, the run exits
-  with 0 and the wrong output. But repipe can't tell such a pipe from a harmless one, like make's.
 
 ## Rules that must always hold
 1. Every attempt gets the same input bytes in the same order, from the first byte.
@@ -39,6 +36,7 @@
    part of the stream for the whole.
 7. A slow reader, a silent writer or a filter that stops reading never causes a deadlock, or memory
    use that grows with the stream.
+8. A filter with an ARG that names a descriptor never runs twice.
 
 ## Other rules
 - A spool that can't be made ends the run before any input is read. One that can't be written later

@@ -21,8 +21,7 @@ Build it with `stet build -o tmp/repipe`. This filter is killed on its first att
 
 Each attempt gets such a line on standard error. It says how many bytes the filter read, how many it
 wrote, and how many of those were new. If the filter is itself a pipeline, run it with
-`bash -o pipefail -c`, or the shell may hide a crash. Only standard input is replayed, so give the
-filter any other input as a file, and not as `<(command)`, which a second attempt would find empty.
+`bash -o pipefail -c`, or the shell may hide a crash.
 
 | Option | Meaning |
 |-|-|
@@ -38,6 +37,16 @@ filter any other input as a file, and not as `<(command)`, which a second attemp
 | 126, 127 | The filter couldn't be run, or wasn't found. |
 | 141 | The consumer went away. |
 | the filter's | It crashed with no attempts left, or its retry was refused. A signal gives 128 plus its number. |
+
+## Other inputs
+Only standard input is replayed, so give the filter any other input as a file. A second attempt
+would find `<(command)` empty, so retries are off if any ARG *names a descriptor*: all of it, or all
+that follows its first `=`, is `/dev/fd/N` or `/proc/self/fd/N`, where N is decimal digits with a
+value of 3 or more. That covers `>(command)` too. repipe warns of it and runs the filter once, and a
+crash ends the run with the filter's code. `/dev/stdin` and descriptors 0 to 2 are retried as usual.
+
+The rule goes by the text alone, so it misses other pipes, such as a named one, or a `<&3` inside a
+script. A retry may find those already read, and exit with 0 and the wrong output.
 
 ## What's proved
 The rules are numbered as in NOTES.md. What's said here of replayed or compared bytes assumes that

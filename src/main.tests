@@ -359,3 +359,32 @@ test "whatever its other arguments, a filter that's given a descriptor runs once
 ) with scenarios {
   expect_retries(arguments, attempts)
 }
+
+test "a filter that's given a descriptor may still succeed" with scenarios {
+  with_tool(() => {
+    Exec.register("convert", Script { steps: [:read_to_end, :stdout("AB")] })
+    expect run_command("convert --list=/proc/self/fd/3", input: "ab") == CommandResult {
+      stdout: "AB",
+      stderr: lines([
+        "retries are off: --list=/proc/self/fd/3 can't be replayed",
+        "attempt 1: read 2 bytes, wrote 2 (2 new): succeeded",
+      ]),
+    }
+  })
+}
+
+test "a descriptor is the only reason given, even if the spool has a gap too" with scenarios {
+  with_tool(() => {
+    Exec.register("convert", Script { steps: [:read_to_end], code: 7 })
+    result = run_command("-l 1 convert /dev/fd/63", input: "ab")
+    expect result.exit_code == 7 and result.stderr.count("retry refused") == 1
+    expect result.stderr.ends_with("retry refused: /dev/fd/63 can't be replayed\n")
+  })
+}
+
+test "the standard streams and the program's own name don't turn retries off" with scenarios {
+  scenarios.run(main, autostart: false, other_programs: _ => 7, () => {
+    result = run_command(each("convert /dev/stdin /dev/fd/1 --log=/dev/fd/2", "/dev/fd/63"))
+    expect result.stderr.ends_with("giving up after 3 attempts\n")
+  })
+}

@@ -3,6 +3,7 @@ import exec
 import io
 import tasks
 import ./attempt { Outcome, Streams }
+import ./descriptors
 import ./log
 import ./report
 import ./spool { Spool }
@@ -36,9 +37,14 @@ pub fn run(edit streams: Streams, command: exec.Command, max_attempts: Attempts)
     }
   }
 
-  // A crash is only the last word if the attempts ran out, the spool has a gap or we were stopped.
+  // A filter that's given a descriptor never runs twice.
+  claim if descriptors.is_any_named(command) { Streams.attempt.calls.size <= 1 }
+
+  // A crash is only the last word if the attempts ran out, an input can't be replayed or we were
+  // stopped.
   claim if succeeds and result is :ended(ending) and ending != :exited(0) {
     Streams.attempt.calls.size == max_attempts
+      or descriptors.is_any_named(command)
       or not streams.can_replay()
       or last is_interrupted returned true
   }
@@ -46,6 +52,11 @@ pub fn run(edit streams: Streams, command: exec.Command, max_attempts: Attempts)
   // Over all the attempts, each byte of the forwarded stream is printed once.
   claim if succeeds and result is not :output_failed(_) {
     io.printed() is some(printed) and streams.forwarded() == (old streams).forwarded() + printed
+  }
+
+  descriptor = descriptors.first_named(command)
+  if descriptor is some(argument) and max_attempts > 1 {
+    log.say("retries are off: {argument} can't be replayed")
   }
 
   var number = 1
@@ -59,6 +70,11 @@ pub fn run(edit streams: Streams, command: exec.Command, max_attempts: Attempts)
     if not is_crash(latest.outcome) or is_interrupted() { return latest.outcome }
     if number >= max_attempts {
       log.say("giving up after {number.with_noun("attempt", "attempts")}")
+      return latest.outcome
+    }
+
+    if descriptor is some(argument) {
+      log.say("retry refused: {argument} can't be replayed")
       return latest.outcome
     }
 
