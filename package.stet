@@ -5,4 +5,4 @@ limits src/main.stet
   may edit $--spool-dir, $TMPDIR, /tmp
   // `$1 *` would refuse a filter that's kept in /tmp or in the spool's folder.
   may run anything
-  only src/main may use exec.any_program
+  only src/main, src/fresh may use exec.any_program

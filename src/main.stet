@@ -8,8 +8,10 @@ import unix
 import ./attempt { Streams }
 import ./budget { Allowance, Budget }
 import ./filter
+import ./fresh
 import ./input { Input }
 import ./log
+import ./orphans
 import ./output
 import ./report
 import ./retry
@@ -97,21 +99,43 @@ fn run(command: exec.Command, program: Str, folder: Path, attempts: retry.Attemp
 }
 
 fn main() -> u8 {
-  claim if last run returned code { result == code } else { result == 125 }
-  claim run.calls.size <= 1
+  claim if last run returned code {
+    result == code
+  } else if last fresh.run returned code {
+    result == code
+  } else {
+    result == 125
+  }
+
+  claim run.calls.size + fresh.run.calls.size <= 1
   claim never uses output.forward except [run]
+
+  // Attempts only run in a process whose descendants will all be theirs, and stay below it.
+  claim before run(_, _, _, _) {
+    Exec.adopt_orphans returned :done and last fresh.is_needed returned false
+  }
 
   options = cli.read<Options>("repipe") catch e {
     _ = cli.report(e)
     return report.own_failure_code
   }
 
+  needs_copy = {
+    orphans.adopt()
+    fresh.is_needed()
+  } catch reason {
+    log.say("can't keep track of the filter's processes: {reason}")
+    return report.own_failure_code
+  }
+
+  if needs_copy { return orphans.reap_during(() => fresh.run(stop_signals)) }
+
   command = exec.any_program(options.program.setting(), options.arguments.texts())
   folder = options.spool_dir?.path() else io.temp_folder()
 
   (exit_code, received) = sockets.until_signal(stop_signals, shutdown_time, () => {
     with Budget = Allowance.new(options.spool_limit.bytes) {
-      run(command, options.program.text(), folder, options.attempts)
+      orphans.reap_during(() => run(command, options.program.text(), folder, options.attempts))
     }
   })
 

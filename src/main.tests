@@ -388,3 +388,23 @@ test "the standard streams and the program's own name don't turn retries off" wi
     expect result.stderr.ends_with("giving up after 3 attempts\n")
   })
 }
+
+test "a repipe that already has a child hands the run to a fresh copy" with scenarios {
+  run_as_written()  // The copy has to get these very arguments.
+  with_tool(() => {
+    Exec.orphans = [exec.Orphan { pid: 50, is_running: each(true, false) }]
+    Exec.register("/proc/self/exe", Script { code: 9 })
+    expect run_command("-n 2 convert -d") == CommandResult { exit_code: 9 }
+    expect Exec.calls == [["/proc/self/exe", "-n", "2", "convert", "-d"]]
+    expect Exec.signals.is_empty() and Exec.signal_adopted never called
+  })
+}
+
+test "a filter isn't run if its processes could get away" with scenarios {
+  with_tool(() => {
+    Exec.adopt_orphans.answer_next(:failed(:unsupported))
+    result = run_command("convert")
+    expect result.exit_code == 125 and result.stderr.contains("can't keep track")
+    expect Exec.calls.is_empty()
+  })
+}

@@ -41,3 +41,7 @@ expect_code 125
 yes | repipe -l 8M cat | sleep 1
 expect_code 141
 [ "$(wc -l < err)" = 1 ] || fail "$(cat err)"
+
+# An orphan that exits is reaped, or a filter that waits for it to go would wait forever.
+repipe sh -c 'pid=$(sleep 0.1 & echo $!); while kill -0 $pid 2>&-; do sleep 0.05; done' < /dev/null
+expect_code 0
