@@ -2,6 +2,7 @@
 // directions run in separate tasks, so that neither can hold up the other.
 import exec
 import io
+import system
 import tasks
 import ./filter { Ending, Filter, PipeError }
 import ./input { Input, InputError }
@@ -27,6 +28,7 @@ pub type Outcome =
   | input_failed(InputError)
   | output_failed(OutputError)
   | pipe_failed(PipeError)
+  | kill_failed(system.FsError)
 
 // Where an attempt stopped: how much the filter read, how much of its output was accepted, and how
 // much of that was new.
@@ -82,10 +84,10 @@ pub fn Streams.attempt(edit self, command: exec.Command) -> Report {
 
   // The filter's input stays open until all of ours was fed, or it has succeeded or been killed.
   claim before Net.close(_) {
-    Input.next returned none or relay returned :ended(:exited(0)) or filter.has_killed_group()
+    Input.next returned none or relay returned :ended(:exited(0)) or filter.has_been_killed()
   }
 
-  claim if succeeds and result.outcome is not :ended(:exited(0)) { filter.has_killed_group() }
+  claim if succeeds and result.outcome is not :ended(:exited(0)) { filter.has_been_killed() }
 
   // There's one filter, and nothing else uses its pipes.
   claim Filter.start.calls.size <= 1
@@ -164,13 +166,14 @@ fn relay(running: Filter, edit sent: Spool) -> Outcome {
     }
 
     ending = outage.limit_wait(() => running.wait()) else fail PipeError.canceled
-    if ending == :exited(0) { output.check_complete(sent) }
+    if ending == :exited(0) { output.check_complete(sent) } else { running.kill() }
     Outcome.ended(ending)
   } catch e {
     match e {
       Mismatch(mismatch) => :mismatch(mismatch)
       OutputError(error) => :output_failed(error)
       PipeError(error) => :pipe_failed(error)
+      system.FsError(reason) => :kill_failed(reason)
     }
   }
 }

@@ -1,14 +1,17 @@
 import clock { FakeRandom }
-import exec { FakeExec, FakeStreams, Script, ScriptStep, Scripts }
+import exec { FakeStreams, Script, ScriptStep, Scripts }
 import system { FakeDisk, FakeStdin, FakeStdout }
+import unix { FakeStderr }
 import ./budget { Allowance, Budget }
+import ./fakes
 
 with Fs, Disk, FileInfo, FileControl = FakeDisk.new(),
   Random = FakeRandom.new(),
+  Stderr = FakeStderr.new(),
   Budget = Allowance.new(100),
   Stdin = FakeStdin.new("abc"),
   Stdout, Console = FakeStdout.new(),
-  Exec, Scripts = FakeExec.new(),
+  Exec, Scripts = fakes.adopting_exec(),
   Net = FakeStreams.new()
 
 fn Streams.play(edit self, steps: List<ScriptStep>, code: Int = 0) -> Report {
@@ -157,4 +160,20 @@ test "whenever the input fails, and however slow the reader, all that the filter
     :crash if not has_failed => :ended(:exited(1))
     :crash | :wait_for_more => :input_failed(:unreadable(:other))
   }
+}
+
+test "an attempt's orphans are killed unless it succeeds" {
+  var streams = Streams.create(".")
+  _ = streams.play([:stdout("A")], code: 1)
+  (text, code, survives) = each(("A", 0, true), ("A", 1, false), ("X", 0, false))
+  Exec.orphans = [exec.Orphan { pid: 50, is_running: true, ignores_signals: true }]
+  _ = streams.play([:stdout(text), :sleep(1s)], code: code)
+  expect Exec.orphans.any(orphan => orphan.is_running) == survives
+}
+
+test "a crash whose processes can't be listed isn't one to retry" {
+  Exec.adopts_orphans = false
+  var streams = Streams.create(".")
+  expect streams.play([], code: 1).outcome == :kill_failed(:invalid)
+  expect Exec.signals.has(:kill)
 }

@@ -3,6 +3,8 @@ import exec
 import net
 import system
 import tasks
+import ./family
+import ./log
 
 const max_piece_bytes = 64 * 1024
 
@@ -34,7 +36,7 @@ pub fn Filter.start(command: exec.Command) -> Filter {
     output: :pipe,
     error: :inherit,
     passes_inherited_fds: true,
-    // A group of its own lets us kill what it starts. With only a group, it would be suspended for
+    // A group of its own can be signaled all at once. With only a group, it would be suspended for
     // good if it touched the terminal, but in a session it gets an error.
     group: :new_session,
   }
@@ -67,7 +69,10 @@ pub spec fn output_so_far() -> [u8] {
   Filter.read.calls.flat_map(call => if call.result is some(some(piece)) { piece } else { [] })
 }
 
-pub spec fn has_killed_group() -> Bool { Exec.signal(kind: :kill, group: true) called }
+// Whether a kill of all its processes has run to its end.
+pub spec fn has_been_killed() -> Bool {
+  Exec.signal(kind: :kill, group: true) called and (family.kill returned _ or family.kill failed _)
+}
 
 spec fn has_crashed() -> Bool {
   any Filter.wait(_) returned some(ending) { ending != :exited(0) }
@@ -114,8 +119,7 @@ pub fn Filter.read(self) -> List<u8>? {
   }
 }
 
-// Waits for it to end, or returns none if the task is canceled. If it crashed, the processes that
-// it started are killed, so that none runs beside the next attempt.
+// Waits for it to end, or returns none if the task is canceled.
 pub fn Filter.wait(self) -> Ending? {
   claim if result is some(:exited(code)) {
     last exec.wait_for_end returned :exited(seen) and code == seen
@@ -125,26 +129,29 @@ pub fn Filter.wait(self) -> Ending? {
     last exec.wait_for_end returned :killed(seen) and signal == seen
   }
 
-  claim if result is some(ending) and ending != :exited(0) { has_killed_group() }
-  claim if result is none or result is some(:exited(0)) { Exec.signal never called }
+  claim Exec.signal never called
 
-  ending: Ending = match exec.wait_for_end(@child) {
-    :exited(code) => :exited(code)
-    :killed(signal) => :killed(signal)
-    :timed_out => return none
+  match exec.wait_for_end(@child) {
+    :exited(code) => Ending.exited(code)
+    :killed(signal) => Ending.killed(signal)
+    :timed_out => none
     :gone => panic("the filter is only reaped by finish or stop")
   }
-
-  // This only fails if nothing is left that we're able to kill.
-  if ending != :exited(0) { _ = Exec.signal(@child, :kill, true) }
-  ending
 }
 
-// Returns true once it crashes, or false if the task is canceled.
+// Kills every process that it started, even if the task is canceled.
+pub fn Filter.kill(self) { tasks.uncanceled(forever, () => family.kill(@child)) }
+
+// Returns true once it has crashed and been killed, or false if the task is canceled.
 pub fn Filter.wait_for_crash(self) -> Bool {
   ending = @wait() else return false
-  if ending == :exited(0) { _ = tasks.sleep(forever) }
-  ending != :exited(0)
+  if ending == :exited(0) {
+    _ = tasks.sleep(forever)
+    return false
+  }
+
+  @kill() catch _ {}  // The relay tries again before the attempt ends, and reports a failure.
+  true
 }
 
 // Releases a filter that has ended, and returns how many bytes it left unread.
@@ -157,9 +164,17 @@ pub fn Filter.finish(take self) -> Int {
 // Ends a filter that may still be running, and returns how many bytes it left unread.
 pub fn Filter.stop(take self) -> Int {
   // Its input stays open until it's dead, or it could take a part of the stream for the whole.
-  claim before Filter.close_input(_) { exec.stop returned _ }
+  claim before Filter.close_input(_) { has_been_killed() }
 
-  _ = exec.stop(@child, :term, grace)
+  tasks.uncanceled(grace, () => {
+    family.terminate(@child)
+    _ = @wait()
+  })
+
+  @kill() catch reason {
+    log.say("some of the filter's processes may still be running: {reason}")
+  }
+
   @count_unread()
 }
 

@@ -1,8 +1,12 @@
 // The fake hands a child its input as soon as it's written, so the count of unread bytes is left to
 // the scripts in test/.
-import exec { FakeExec, FakeStreams, Script, Scripts }
+import exec { FakeStreams, Script, Scripts }
+import system { FakeDisk }
+import ./fakes
 
-with Exec, Scripts = FakeExec.new(), Net = FakeStreams.new()
+with Exec, Scripts = fakes.adopting_exec(),
+  Net = FakeStreams.new(),
+  Fs, Disk, FileInfo, FileControl = FakeDisk.new()
 
 fn start(script: Script) -> Filter {
   Exec.register("convert", script)
@@ -27,7 +31,7 @@ test "a filter gets its input, and its output is read to the end" {
 
 test "what a filter wrote before it crashed can still be read, and its group is killed" {
   filter = start(Script { steps: [:stdout("one")], code: 3 })
-  expect filter.wait() == :exited(3)
+  expect filter.wait_for_crash() and filter.wait() == :exited(3)
   expect read_to_end(filter) == "one".bytes
   expect Exec.signals.has(:kill)
 }

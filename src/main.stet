@@ -21,6 +21,7 @@ import ./spool { Spool }
 // A spool's file only changes in the ways that its ScratchFile records.
 claim never uses files except [
   exec.start,
+  io.list_names,
   ScratchFile.create,
   ScratchFile.read,
   ScratchFile.append,

@@ -11,6 +11,20 @@ pub fn adopt() {
 // another just after we looked.
 pub fn exist() -> Bool { not running().is_empty() or not exited().is_empty() }
 
+// Kills them, and those that they leave in turn, until none is left that we're permitted to kill.
+pub fn kill() {
+  loop {
+    var has_killed = false
+    for pid in running() {
+      if Exec.signal_adopted(pid, :kill) is :done { has_killed = true }
+    }
+
+    if not has_killed and exited().is_empty() { return }
+    _ = tasks.sleep(1ms)
+    reap()
+  }
+}
+
 // Reaps them as they exit while `work` runs, as init would. Otherwise each would keep its pid.
 pub fn reap_during<R: Owned>(work: fn() -> R) -> R {
   sockets.receive_signals([:chld], exits => tasks.cancel_when(work, () => {

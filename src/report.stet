@@ -33,6 +33,7 @@ fn describe(outcome: Outcome) -> Text {
     :output_failed(:lost(io.Error { reason: :closed, .. })) => "the reader went away"
     :output_failed(:lost(e)) => "can't write standard output: {e.reason}"
     :pipe_failed(:broken) => "can't read the filter's output"
+    :kill_failed(reason) => "it crashed, and what it started can't be found: {reason}"
   }
 }
 
@@ -50,7 +51,7 @@ pub fn exit_code(outcome: Outcome) -> u8 {
     :ended(:killed(signal)) => 128 + u8(signal)
     :mismatch(_) => mismatch_code
     :output_failed(:lost(io.Error { reason: :closed, .. })) => unix.SignalKind.pipe.exit_code()
-    :input_failed(_) | :output_failed(_) | :pipe_failed(_) => own_failure_code
+    :input_failed(_) | :output_failed(_) | :pipe_failed(_) | :kill_failed(_) => own_failure_code
   }
 }
 

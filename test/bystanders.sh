@@ -44,8 +44,8 @@ run_pipeline() {
   [ ! -e signaled ] || fail "the producer or the consumer was signaled"
 }
 
-run_pipeline 'head -c 2; exit 1' \
-  'echo > go; cat; printf %s "$1"'
+escape='setsid flock held sh -c "echo > ready; sleep 20" & read line < ready'
+run_pipeline "head -c 2; $escape; exit 1" 'echo > go; flock -n held cat; printf %s "$1"'
 expect_code 0
 [ "$(cat out)" = $'a\nb\n-\xff *' ] || fail "the output is $(cat out)"
 

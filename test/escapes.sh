@@ -45,7 +45,7 @@ escapes=(
   'timeout 20 ./loader'
   'setsid ./loader'
   'setsid --fork env -i ./loader'
-  'set -m; ./loader & wait'
+  'set -m; ./loader <&3 & wait'
   'timeout 20 setsid --wait timeout 20 setsid --fork ./loader'
   '"$PROGRAM" -n 1 ./loader'
   'setsid "$PROGRAM" -n 1 sh -c "timeout 20 ./loader; true"'
@@ -57,7 +57,7 @@ failures=('0 exit 1' '0 kill -KILL $$' '123 echo B' '123 exit 0' '143 kill -TERM
 for escape in "${escapes[@]}"; do
   for failure in "${failures[@]}"; do
     rm -rf first second
-    repipe ./filter "$escape" "${failure#* }" < input > out
+    repipe ./filter "$escape" "${failure#* }" < input > out 2> /dev/null
     flock -n held true || fail "$escape, $failure: the loader is still running"
     [ ! -e committed ] || fail "$escape, $failure: the loader saw its input end"
     expect_code "${failure%% *}"

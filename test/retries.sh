@@ -75,7 +75,7 @@ expect_code 123
 grep -q 'attempt 2: .*mismatch at output offset 1234567:' err || fail "$(cat err)"
 yes abc | head -c 2000000 | cmp - out
 
-# What a crashed filter left running is killed. One that escaped with the pipes holds nothing up.
+# What a crashed filter left running is killed, even if it escaped with the pipes.
 cat > messy <<'END'
 #!/bin/sh
 mkdir messed 2>&- || exec cat
@@ -88,7 +88,7 @@ exit 1
 END
 chmod +x messy
 cat in | repipe ./messy > out
-kill "$(cat escaped)"
+[ ! -e "/proc/$(cat escaped)" ] || fail "the process that escaped is still there"
 expect_code 0
 cmp out in
 flock -w 10 held true || fail "the crashed filter's child is still running"
