@@ -129,7 +129,13 @@ fn relay(running: Filter, edit sent: Spool) -> Outcome {
   // Each piece that's read is handed on once, before the next is read.
   claim before output.forward(_, bytes) { last Filter.read returned some(piece) and bytes == piece }
   claim before output.forward(_, _) { Filter.read.calls.size == output.forward.calls.size + 1 }
-  claim before Filter.read(_) { Filter.read.calls.size == output.forward.calls.size }
+  claim before Filter.read(_, _) { Filter.read.calls.size == output.forward.calls.size }
+
+  // Only a crash cuts the output short, and a crash is only reported once the kill has worked.
+  claim before Filter.read(_, was_drained) { not was_drained or filter.has_crashed() }
+  claim if result is :ended(ending) and ending != :exited(0) {
+    filter.has_been_killed() and Filter.kill returned _
+  }
 
   // A success means that the attempt's output was read to its end, and covers all that went out.
   claim if result is :ended(:exited(0)) {
@@ -158,7 +164,9 @@ fn relay(running: Filter, edit sent: Spool) -> Outcome {
   }
 
   {
-    while outage.limit_wait(() => running.read()) is some(piece) {
+    var is_drained = false
+    while outage.limit_wait(() => running.read(edit is_drained)) is some(piece) {
+      invariant if is_drained { filter.has_crashed() }
       invariant io.printed() is some(printed) and sent.stream == old sent.stream + printed
       invariant if scratch.reads_back() { sent.stream[..sent.position] == filter.output_so_far() }
 

@@ -9,6 +9,13 @@ with Exec, Scripts = fakes.adopting_exec(),
   Process, ProcessControl = FakeProcess.new(),
   Machine = FakeMachine.new()
 
+fn start_filter() -> exec.Child {
+  Exec.register("convert", Script { steps: [:sleep(1h)] })
+  :started(filter) = exec.start(exec.any_program("convert"), exec.Start { group: :new_session })
+    else panic("it's registered")
+  filter
+}
+
 // Adds a process for each choice, as a child of init, of ours or of an earlier one. Returns those
 // that are below us.
 fn grow_processes(choices: [u8]) -> Set<Int> {
@@ -34,9 +41,7 @@ test "all our descendants are paused before any is ended, and nobody else is sig
   is_kill: Bool,
 ) {
   ours = grow_processes(choices)
-  Exec.register("convert", Script { steps: [:sleep(1h)] })
-  :started(filter) = exec.start(exec.any_program("convert"), exec.Start { group: :new_session })
-    else panic("it's registered")
+  filter = start_filter()
   for _ in ours { ProcessControl.wait_for_exit.answer_next(:exited) }
   if is_kill { kill(filter) } else { terminate(filter) }
 
@@ -48,4 +53,13 @@ test "all our descendants are paused before any is ended, and nobody else is sig
     expect sent.filter(signal => signal.pid == pid).map(signal => signal.what) == expected
     if is_kill { expect ProcessControl.wait_for_exit(pid) called }
   }
+}
+
+test "a process that we may not kill isn't waited for" {
+  _ = grow_processes([1])
+  Exec.orphans = [exec.Orphan { pid: 100_000, is_running: true }]
+  ProcessControl.signal_exact.answer_next(:failed(:denied))
+  Exec.signal_adopted.answer_next(:failed(:denied))
+  kill(start_filter())
+  expect Exec.orphans[0].is_running and ProcessControl.wait_for_exit never called
 }

@@ -8,6 +8,9 @@ import ./log
 
 const max_piece_bytes = 64 * 1024
 
+// Only root can make a pipe hold this much, so one read empties it.
+const max_last_bytes = 2 * 1024 * 1024
+
 // How long a filter has to clean up, between SIGTERM and SIGKILL.
 pub const grace = 2s
 
@@ -74,17 +77,20 @@ pub spec fn has_been_killed() -> Bool {
   Exec.signal(kind: :kill, group: true) called and (family.kill returned _ or family.kill failed _)
 }
 
-spec fn has_crashed() -> Bool {
+pub spec fn has_crashed() -> Bool {
   any Filter.wait(_) returned some(ending) { ending != :exited(0) }
 }
 
 // Returns its next output, or none at the end. After a success that's when the pipe closes, as in
-// any pipeline. After a crash it's when the pipe is empty, as a stray process may hold it open.
-pub fn Filter.read(self) -> List<u8>? {
+// any pipeline. After a crash it's once the pipe has been emptied, as a process that we can't kill
+// may hold it open, and keep writing. `is_drained` remembers that, and starts as false.
+pub fn Filter.read(self, edit is_drained: Bool) -> List<u8>? {
   // A pause is never taken for the end.
   claim if succeeds and result is none {
-    Net.read returned :closed or Net.read_some returned :closed or has_crashed()
+    Net.read returned :closed or Net.read_some returned :closed or has_crashed() or old is_drained
   }
+
+  claim if is_drained { old is_drained or has_crashed() }
 
   // What's taken from the pipe is returned, whole and unchanged.
   claim before Net.read(pipe, into, _) { identical(pipe.id(), @output) and into.is_empty() }
@@ -102,17 +108,25 @@ pub fn Filter.read(self) -> List<u8>? {
 
   claim Net.read.calls.size <= 1 and Net.read_some.calls.size <= 1
 
+  if is_drained { return none }
+
   var piece = List<u8>()
-  (outcome, crashed) =
-    tasks.race(() => Net.read(@output, edit piece, max_piece_bytes), () => @wait_for_crash())
-  match outcome {
-    :ok(_) => return piece
-    :closed => return none
-    :malformed => fail PipeError.broken
-    :timed_out | :canceled => if not crashed or tasks.is_canceled() { fail PipeError.canceled }
+  is_over = Exec.has_ended(@child) and @wait() != :exited(0) and @wait_for_crash()
+  if not is_over {
+    (outcome, crashed) =
+      tasks.race(() => Net.read(@output, edit piece, max_piece_bytes), () => @wait_for_crash())
+    match outcome {
+      :ok(_) => return piece
+      :closed => return none
+      :malformed => fail PipeError.broken
+      :timed_out | :canceled => if not crashed or tasks.is_canceled() { fail PipeError.canceled }
+    }
   }
 
-  match Net.read_some(@output, edit piece, max_piece_bytes) {
+  piece.reserve(max_last_bytes)
+  last_read = Net.read_some(@output, edit piece, max_last_bytes)
+  is_drained = piece.size < max_last_bytes
+  match last_read {
     :ok(0) | :closed => none
     :ok(_) => piece
     :broken => fail PipeError.broken
@@ -140,7 +154,11 @@ pub fn Filter.wait(self) -> Ending? {
 }
 
 // Kills every process that it started, even if the task is canceled.
-pub fn Filter.kill(self) { tasks.uncanceled(forever, () => family.kill(@child)) }
+pub fn Filter.kill(self) {
+  claim has_been_killed()
+
+  tasks.uncanceled(forever, () => family.kill(@child))
+}
 
 // Returns true once it has crashed and been killed, or false if the task is canceled.
 pub fn Filter.wait_for_crash(self) -> Bool {
@@ -165,6 +183,7 @@ pub fn Filter.finish(take self) -> Int {
 pub fn Filter.stop(take self) -> Int {
   // Its input stays open until it's dead, or it could take a part of the stream for the whole.
   claim before Filter.close_input(_) { has_been_killed() }
+  claim has_been_killed()
 
   tasks.uncanceled(grace, () => {
     family.terminate(@child)

@@ -14,8 +14,8 @@ fn start(script: Script) -> Filter {
 }
 
 fn read_to_end(filter: Filter) -> List<u8> {
-  var bytes = List<u8>()
-  while filter.read() is some(piece) { bytes.extend(piece) }
+  var bytes = List<u8>(), is_drained = false
+  while filter.read(edit is_drained) is some(piece) { bytes.extend(piece) }
   bytes
 }
 
@@ -50,12 +50,13 @@ test "a program that's missing doesn't start" {
 test "a wait that's cut short isn't the end of the output" {
   filter = start(Script { steps: [:sleep(1s), :stdout("late")] })
   Exec.wait.answer_next(:timed_out)
-  expect filter.read() fails PipeError.canceled
+  var is_drained = false
+  expect filter.read(edit is_drained) fails PipeError.canceled
 }
 
 test "a pipe that breaks after a crash isn't the end of the output" {
   filter = start(Script { steps: [:stdout("one")], code: 3 })
-  Scripts.take.answer_next(:soon(1000))
   Scripts.take.answer_next(:malformed)
-  expect filter.read() fails PipeError.broken
+  var is_drained = false
+  expect filter.read(edit is_drained) fails PipeError.broken
 }

@@ -63,3 +63,13 @@ for escape in "${escapes[@]}"; do
     expect_code "${failure%% *}"
   done
 done
+
+# A writer that's left over doesn't delay the retry, though the reader is too slow to catch up.
+slowly() { while [ "$(head -c 65536 | wc -c)" != 0 ]; do sleep 0.02; done; }
+repipe -n 2 sh -c 'setsid yes & sleep 0.2; exit 9' < input | slowly
+expect_code 9
+
+# Nor does one that can't be killed. A process from outside the attempt plays that part.
+(exec yes > "/proc/$(cat ready)/fd/1") &
+repipe -n 1 sh -c 'echo $$ | cat > ready; sleep 0.5; exit 9' < input | slowly
+expect_code 9
