@@ -1,29 +1,10 @@
 # Notes
 
 ## Open questions
-- **Does the spool limit count output too?** An exact offset needs the forwarded bytes themselves,
-  so they are spooled as well. The limit covers input and output together, since its job is to bound
-  the disk space that a run takes.
-- **What is a crash?** Any exit code but 0, or death by a signal. A filter that uses exit code 1 as
-  an answer, as grep does, is therefore run again, and its last exit code is passed on.
-- **Should SIGUSR1, SIGALRM and the like stop the filter too?** Today they end repipe as SIGKILL
-  does, so rule 6 doesn't protect the filter's children from them. Stet would catch them even where
-  the caller had them ignored, as a script that asks dd for its progress does, and that would end a
-  healthy run. So they're left alone.
-- **Should a process that leaves the filter's group be killed too?** `timeout` leaves it, as in
-  `bash -c 'timeout 60 load; …'`, and so does the filter of a second repipe. Today it survives a
-  crash or a stop and sees its input end, so it may commit a part of the stream, against rule 6. If
-  it keeps writing to a slow reader, it also delays the retry. Killing every descendant would cure
-  both, but would also kill a shared daemon that the filter started, such as an ssh master.
-- **Should a success wait for a process that's still reading the input?** Today one that the filter
-  left running, and that doesn't hold the output open, sees its input end early, and the run exits
-  with 0. So `repipe setsid load` may load nothing. Waiting would hang on a daemon that merely
-  inherited the input.
-- **Should the producer be released when the filter closes its input?** Today it's held up until the
-  filter ends, since a retry may need the rest. So a caller that writes until it gets EPIPE, and
-  only then reads, deadlocks if the output fills its pipes, against rule 7. Spooling the rest would
-  release it, but a long input would then pass the limit and lose its retries. Likewise, the
-  consumer only sees the output end when the run does, even if the filter closed it earlier.
+- **Should a stop give the filter's other processes the rest of the 2 seconds?** They all get
+  SIGTERM, but are killed as soon as the filter's first process has exited, so a script has to wait
+  for any that need to clean up. With more time, a loader that ignores SIGTERM could commit a part of
+  the stream, once SIGTERM had ended the `cat` that feeds it.
 
 ## Rules that must always hold
 1. Every attempt gets the same input bytes in the same order, from the first byte.
@@ -32,13 +13,21 @@
    the first difference, and nothing more is forwarded.
 4. Passing the spool limit never interrupts the stream, and no retry starts after it.
 5. Exit code 0 means that one attempt succeeded, and that exactly its output was forwarded.
-6. A filter that has to be stopped is killed before its input is closed, so that it can't take a
-   part of the stream for the whole.
+6. No process of a crashed or stopped attempt that repipe may kill sees repipe end its input early,
+   or runs beside the next attempt.
 7. A slow reader, a silent writer or a filter that stops reading never causes a deadlock, or memory
-   use that grows with the stream.
+   use that grows with the stream. This assumes a consumer that reads without waiting for the
+   producer to finish.
 8. A filter with an ARG that names a descriptor never runs twice.
+9. repipe only kills what a crashed or stopped attempt started.
 
 ## Other rules
+- The spool limit counts input and output together.
+- Any exit code but 0 is a crash, and so is death by a signal.
+- The producer is held until the attempt ends, since a retry may need the rest. The consumer only
+  sees the output end when the run does.
+- If an ARG names a descriptor, the messages give the first such ARG, and no other reason for
+  refusing a retry. With only one attempt allowed, it isn't mentioned.
 - A spool that can't be made ends the run before any input is read. One that can't be written later
   counts as having passed its limit. A warning is printed at the moment when retries are lost.
 - Input is read only as fast as the filter takes it, apart from up to 128 KiB that's on its way.
@@ -52,15 +41,21 @@
   reader. If it succeeds, so does the run. Otherwise the run ends with 125 and no retry.
 - A failed input never hides a mismatch, or a failure of standard output.
 - After a mismatch, the report's `wrote` is the offset. If standard output fails or a signal
-  interrupts it, `wrote` includes all of the piece that was being written, which is up to 64 KiB.
+  interrupts it, `wrote` includes all of the piece that was being written, which is up to 64 KiB,
+  or after a crash all that the filter's pipe held.
 - Only standard input is replayed, and only standard output is checked. Standard error and other
   descriptors pass straight through, and a filter's side effects happen again.
 - The filter gets repipe's environment, without the variables whose names begin with `STET_`.
 - The filter runs in a session of its own, so it can't open /dev/tty to ask for a password.
-- After a crash, the filter's process group is killed. After a success it's left alone, and repipe
-  waits until the output is closed.
+- After a crash, every process that the attempt started is killed at once. They're dead before repipe
+  closes an unfinished input, retries or exits. If they can't be listed, the run ends with 125.
+- A process that repipe isn't permitted to kill isn't waited for. After a crash the filter's pipe is
+  emptied once, and what such a process writes later isn't forwarded.
+- What a successful attempt leaves running is left alone. repipe waits until the output is closed,
+  but not for a leftover reader. Until then the attempt can still be stopped, leftovers and all.
 - SIGINT, SIGTERM, SIGHUP, SIGQUIT and SIGXCPU stop the filter and then end repipe, with no retry,
-  unless they were ignored when it started. To stop a filter, repipe sends its group SIGTERM, and
-  SIGKILL once it has exited or 2 seconds have passed.
-- A process that leaves the filter's group isn't killed. If any other signal ends repipe, only the
-  filter's first process is. Those that survive see their input end.
+  unless they were ignored when it started. To stop a filter, repipe sends all its processes SIGTERM,
+  and SIGKILL once the first one has exited or 2 seconds have passed. They're paused while either is
+  sent, so SIGTERM comes with a SIGCONT.
+- SIGUSR1, SIGALRM and the like aren't caught. After them, as after SIGKILL, nothing is promised of
+  the filter's children.

@@ -33,10 +33,32 @@ wrote, and how many of those were new. If the filter is itself a pipeline, run i
 |-|-|
 | 0 | An attempt succeeded, and exactly its output was forwarded. |
 | 123 | An attempt's output differed from what was forwarded, or it succeeded with less. The message has the offset, counted from 0. |
-| 125 | repipe itself failed: a wrong option, or an input, output or spool that it couldn't use. |
+| 125 | repipe itself failed: a wrong option, or an input, output, spool or /proc that it couldn't use. |
 | 126, 127 | The filter couldn't be run, or wasn't found. |
 | 141 | The consumer went away. |
 | the filter's | It crashed with no attempts left, or its retry was refused. A signal gives 128 plus its number. |
+
+## The filter's processes
+When an attempt crashes or is stopped, every process that it started is killed, whatever its group
+or session, and even if its parent has gone. That includes a nested repipe's filter, and a daemon
+such as an ssh master, so start one outside repipe if you want to keep it. After a crash they're
+killed at once. A stop begins with SIGTERM, and allows 2 seconds at most.
+
+What a successful attempt leaves running is left alone, and a process that no attempt started is
+never signaled. If repipe starts with children of its own, as it may in `repipe load < <(producer)`,
+it runs the filter from a second copy of itself to keep them apart.
+
+## Limits
+- Any exit code but 0 is a crash. So a filter that exits with 1 as an answer, as grep does, is run
+  again.
+- A process that repipe isn't permitted to kill, as under sudo, doesn't hang the run. But it may see
+  its input end early, and run beside the next attempt.
+- SIGUSR1, SIGALRM and the like aren't caught. After them, as after SIGKILL, nothing is promised of
+  the filter's children.
+- A success doesn't wait for a leftover reader, which may see its input end early. A filter must
+  wait for its own work, as by `wait` or `setsid -w`.
+- The producer is held until the attempt ends, even if the filter has closed its input, since a
+  retry may need the rest. So the consumer has to read without waiting for the producer to finish.
 
 ## Other inputs
 Only standard input is replayed, so give the filter any other input as a file. A second attempt
@@ -63,7 +85,10 @@ the disk reads back what was written to it.
   attempt's output ended too soon. Nothing more is forwarded, and the exit code is 123.
 - **Retries (rule 4).** There are at most N attempts, and only a crash is followed by another. A
   crash is always retried, unless the attempts have run out, a byte has gone unsaved, the input has
-  failed or repipe has been told to stop.
+  failed, an ARG names a descriptor, the attempt's processes can't be listed or repipe has been told
+  to stop.
+- **Descriptors (rule 8).** A filter never runs twice if any ARG passes the check for a descriptor's
+  name. That check itself is only tested.
 - **A failed input.** No attempt starts after it, and it never hides a success or a mismatch. All
   the output that's counted as forwarded was written, unless standard output failed too.
 - **The limit (rule 4).** No more is saved than the limit allows. A byte only goes unsaved once the
@@ -72,13 +97,15 @@ the disk reads back what was written to it.
 - **Success (rule 5).** A run only exits with 0 if its last attempt did, that attempt's output was
   read to its end, and what the whole run printed is exactly that output.
 - **Stopping (rule 6).** repipe only closes the filter's input once the real input has ended and all
-  of it has been fed, or the filter has succeeded, or its group has been sent SIGKILL.
+  of it has been fed, or the filter has succeeded, or its group has been sent SIGKILL and repipe has
+  been through its other processes to kill them. Both also come before any retry. That this finds
+  and kills them all is only tested.
 
 ### Where the proofs stop
 - They're about the calls that repipe makes. That pipes deliver their bytes, and that SIGKILL kills,
   is up to the system.
-- They don't protect a process that has left the filter's group, as `timeout` does in a script, or
-  one that a successful filter left running. Either may see its input end early.
+- They're about the repipe that runs the filter. If that's a second copy, passing on its arguments,
+  signals and exit code is only tested.
 - They don't say that a run makes progress, or ends.
 - A write to standard output that fails or is interrupted may have written part of its piece.
 - They leave out what a signal or a panic does. Either replaces the exit code, and the filter's
@@ -99,10 +126,12 @@ assumptions about the child process in src/filter.stet. A failed check ends repi
   generated timings, and on a real socket that's reset.
 - **Signals (rule 6).** Each of the five that stop the filter is tried in a simulation, and on real
   processes.
+- **Which processes are killed (rules 6 and 9).** Generated trees of processes check that all of
+  repipe's descendants are signaled, and nobody else. test/escapes.sh tries each way to escape with
+  each way for an attempt to fail, and test/bystanders.sh tries those that have to be left alone. A
+  process that can't be killed is only simulated.
 - **No deadlock (rule 7).** The scripts try slow readers, silent writers, filters that close their
-  input, leftover processes, a spool that can't be written and a spool of 1 GiB. One deadlock is
-  known: a caller that won't read until it has written everything, with a filter that has closed
-  its input (see NOTES.md).
+  input, leftover processes, a spool that can't be written and a spool of 1 GiB.
 - **Memory (rule 7).** test/memory.sh fails if repipe's peak passes 16 MiB while it replays 100 MiB,
   streams 1 GiB, gets its input a byte at a time, or waits for a stalled reader or filter. It takes
   about 3 MiB.
