@@ -41,8 +41,7 @@
   reader. If it succeeds, so does the run. Otherwise the run ends with 125 and no retry.
 - A failed input never hides a mismatch, or a failure of standard output.
 - After a mismatch, the report's `wrote` is the offset. If standard output fails or a signal
-  interrupts it, `wrote` includes all of the piece that was being written, which is up to 64 KiB,
-  or after a crash all that the filter's pipe held.
+  interrupts it, `wrote` includes all of the piece that was being written, which is up to 64 KiB.
 - Only standard input is replayed, and only standard output is checked. Standard error and other
   descriptors pass straight through, and a filter's side effects happen again.
 - The filter gets repipe's environment, without the variables whose names begin with `STET_`.
@@ -50,7 +49,7 @@
 - After a crash, every process that the attempt started is killed at once. They're dead before repipe
   closes an unfinished input, retries or exits. If they can't be listed, the run ends with 125.
 - A process that repipe isn't permitted to kill isn't waited for. After a crash the filter's pipe is
-  emptied once, and what such a process writes later isn't forwarded.
+  read until it's empty or has given 1 MiB, so that such a process can't keep the attempt going.
 - What a successful attempt leaves running is left alone. repipe waits until the output is closed,
   but not for a leftover reader. Until then the attempt can still be stopped, leftovers and all.
 - SIGINT, SIGTERM, SIGHUP, SIGQUIT and SIGXCPU stop the filter and then end repipe, with no retry,

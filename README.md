@@ -52,8 +52,8 @@ it runs the filter from a second copy of itself to keep them apart.
 - Any exit code but 0 is a crash. So a filter that exits with 1 as an answer, as grep does, is run
   again.
 - A process that repipe isn't permitted to kill, as under sudo, doesn't hang the run. But it may see
-  its input end early, and run beside the next attempt.
-- SIGUSR1, SIGALRM and the like aren't caught. After them, as after SIGKILL, nothing is promised of
+  its input end early, and run beside the next attempt. In case it keeps writing, only about 1 MiB
+  is read after a crash, which is the most that a pipe holds unless root enlarges it.- SIGUSR1, SIGALRM and the like aren't caught. After them, as after SIGKILL, nothing is promised of
   the filter's children.
 - A success doesn't wait for a leftover reader, which may see its input end early. A filter must
   wait for its own work, as by `wait` or `setsid -w`.

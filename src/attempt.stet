@@ -132,7 +132,7 @@ fn relay(running: Filter, edit sent: Spool) -> Outcome {
   claim before Filter.read(_, _) { Filter.read.calls.size == output.forward.calls.size }
 
   // Only a crash cuts the output short, and a crash is only reported once the kill has worked.
-  claim before Filter.read(_, was_drained) { not was_drained or filter.has_crashed() }
+  claim before Filter.read(_, counted) { counted <= 0 or filter.has_crashed() }
   claim if result is :ended(ending) and ending != :exited(0) {
     filter.has_been_killed() and Filter.kill returned _
   }
@@ -164,9 +164,9 @@ fn relay(running: Filter, edit sent: Spool) -> Outcome {
   }
 
   {
-    var is_drained = false
-    while outage.limit_wait(() => running.read(edit is_drained)) is some(piece) {
-      invariant if is_drained { filter.has_crashed() }
+    var late_bytes = 0
+    while outage.limit_wait(() => running.read(edit late_bytes)) is some(piece) {
+      invariant if late_bytes > 0 { filter.has_crashed() }
       invariant io.printed() is some(printed) and sent.stream == old sent.stream + printed
       invariant if scratch.reads_back() { sent.stream[..sent.position] == filter.output_so_far() }
 

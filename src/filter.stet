@@ -8,8 +8,8 @@ import ./log
 
 const max_piece_bytes = 64 * 1024
 
-// Only root can make a pipe hold this much, so one read empties it.
-const max_last_bytes = 2 * 1024 * 1024
+// It takes root to make a pipe hold more than this.
+const max_pipe_bytes = 1024 * 1024
 
 // How long a filter has to clean up, between SIGTERM and SIGKILL.
 pub const grace = 2s
@@ -82,15 +82,18 @@ pub spec fn has_crashed() -> Bool {
 }
 
 // Returns its next output, or none at the end. After a success that's when the pipe closes, as in
-// any pipeline. After a crash it's once the pipe has been emptied, as a process that we can't kill
-// may hold it open, and keep writing. `is_drained` remembers that, and starts as false.
-pub fn Filter.read(self, edit is_drained: Bool) -> List<u8>? {
+// any pipeline. After a crash, a process that we can't kill may hold it open and keep writing. So
+// then it's when the pipe is empty, or `late_bytes` has counted all that it could have held.
+pub fn Filter.read(self, edit late_bytes: Int) -> List<u8>? {
   // A pause is never taken for the end.
   claim if succeeds and result is none {
-    Net.read returned :closed or Net.read_some returned :closed or has_crashed() or old is_drained
+    Net.read returned :closed
+      or Net.read_some returned :closed
+      or has_crashed()
+      or old late_bytes > 0
   }
 
-  claim if is_drained { old is_drained or has_crashed() }
+  claim if late_bytes > 0 { old late_bytes > 0 or has_crashed() }
 
   // What's taken from the pipe is returned, whole and unchanged.
   claim before Net.read(pipe, into, _) { identical(pipe.id(), @output) and into.is_empty() }
@@ -108,7 +111,7 @@ pub fn Filter.read(self, edit is_drained: Bool) -> List<u8>? {
 
   claim Net.read.calls.size <= 1 and Net.read_some.calls.size <= 1
 
-  if is_drained { return none }
+  if late_bytes >= max_pipe_bytes { return none }
 
   var piece = List<u8>()
   is_over = Exec.has_ended(@child) and @wait() != :exited(0) and @wait_for_crash()
@@ -123,12 +126,12 @@ pub fn Filter.read(self, edit is_drained: Bool) -> List<u8>? {
     }
   }
 
-  piece.reserve(max_last_bytes)
-  last_read = Net.read_some(@output, edit piece, max_last_bytes)
-  is_drained = piece.size < max_last_bytes
-  match last_read {
+  match Net.read_some(@output, edit piece, max_piece_bytes) {
     :ok(0) | :closed => none
-    :ok(_) => piece
+    :ok(count) => {
+      late_bytes += count
+      piece
+    }
     :broken => fail PipeError.broken
   }
 }

@@ -14,8 +14,8 @@ fn start(script: Script) -> Filter {
 }
 
 fn read_to_end(filter: Filter) -> List<u8> {
-  var bytes = List<u8>(), is_drained = false
-  while filter.read(edit is_drained) is some(piece) { bytes.extend(piece) }
+  var bytes = List<u8>(), late_bytes = 0
+  while filter.read(edit late_bytes) is some(piece) { bytes.extend(piece) }
   bytes
 }
 
@@ -50,13 +50,13 @@ test "a program that's missing doesn't start" {
 test "a wait that's cut short isn't the end of the output" {
   filter = start(Script { steps: [:sleep(1s), :stdout("late")] })
   Exec.wait.answer_next(:timed_out)
-  var is_drained = false
-  expect filter.read(edit is_drained) fails PipeError.canceled
+  var late_bytes = 0
+  expect filter.read(edit late_bytes) fails PipeError.canceled
 }
 
 test "a pipe that breaks after a crash isn't the end of the output" {
   filter = start(Script { steps: [:stdout("one")], code: 3 })
   Scripts.take.answer_next(:malformed)
-  var is_drained = false
-  expect filter.read(edit is_drained) fails PipeError.broken
+  var late_bytes = 0
+  expect filter.read(edit late_bytes) fails PipeError.broken
 }
