@@ -20,3 +20,14 @@ expect_code 0
 { echo a | repipe sh -c 'cat > "$1"; exit 9' sh >(cat >&3); } 3>&1 | cat > out
 expect_code 9
 [ "$(cat out)" = a ]
+
+# The rule goes by the text alone, so the descriptor needn't be open.
+crash_once='if mkdir "$0" 2>&-; then head -c 2; exit 7; fi; cat'
+printf 'a\nb\n' | repipe sh -c "$crash_once" named /dev/fd/63 > out
+expect_code 7
+[ "$(cat out)" = a ]
+
+others=(/dev/stdin /dev/fd/0 --log=/dev/fd/2 old/dev/fd/63 /dev/fd/63.txt /dev/fd/)
+printf 'a\nb\n' | repipe sh -c "$crash_once" unnamed "${others[@]}" > out
+expect_code 0
+[ "$(cat out)" = $'a\nb' ]
