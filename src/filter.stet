@@ -165,6 +165,9 @@ pub fn Filter.kill(self) {
 
 // Returns true once it has crashed and been killed, or false if the task is canceled.
 pub fn Filter.wait_for_crash(self) -> Bool {
+  claim before Filter.kill(_) { has_crashed() }
+  claim if not result { Exec.signal never called }
+
   ending = @wait() else return false
   if ending == :exited(0) {
     _ = tasks.sleep(forever)
