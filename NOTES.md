@@ -1,10 +1,9 @@
 # Notes
 
 ## Open questions
-- **Should a stop give the filter's other processes the rest of the 2 seconds?** They all get
-  SIGTERM, but are killed as soon as the filter's first process has exited, so a script has to wait
-  for any that need to clean up. With more time, a loader that ignores SIGTERM could commit a part of
-  the stream, once SIGTERM had ended the `cat` that feeds it.
+- **Should a resume that passes the limit be repeatable?** It streams on and may exit with 0, but
+  `DIR/output` then lacks some of what was forwarded. Repeating it would forward that again, against
+  rule 10, so it's refused, although the ticket says that repeating a success exits with 0.
 
 ## Rules that must always hold
 1. Every attempt gets the same input bytes in the same order, from the first byte.
@@ -12,7 +11,8 @@
 3. If an attempt doesn't repeat what was already forwarded, the run ends with the exact offset of
    the first difference, and nothing more is forwarded.
 4. Passing the spool limit never interrupts the stream, and no retry starts after it.
-5. Exit code 0 means that one attempt succeeded, and that exactly its output was forwarded.
+5. Exit code 0 means that one attempt succeeded, and that exactly its output was forwarded, counting
+   what a resume's earlier runs forwarded.
 6. No process of a crashed or stopped attempt that repipe may kill sees repipe end its input early,
    or runs beside the next attempt.
 7. A slow reader, a silent writer or a filter that stops reading never causes a deadlock, or memory
@@ -20,6 +20,11 @@
    producer to finish.
 8. A filter with an ARG that names a descriptor never runs twice.
 9. repipe only kills what a crashed or stopped attempt started.
+10. Over a run and all its resumes, however each ends, no output byte is forwarded twice or skipped.
+    If a resume exits with 0, their outputs joined are exactly its last attempt's output.
+11. A resume never runs a filter on partial input.
+12. Each kept file is always the start of its stream, with no gap. repipe never changes or removes a
+    saved byte, except when a `--keep` run exits with 0.
 
 ## Other rules
 - The spool limit counts input and output together.
@@ -58,3 +63,14 @@
   sent, so SIGTERM comes with a SIGCONT.
 - SIGUSR1, SIGALRM and the like aren't caught. After them, as after SIGKILL, nothing is promised of
   the filter's children.
+- `--keep DIR` makes DIR before any input is read, and only a run that exits with 0 removes it, with
+  all that's in it. If it can't be removed, repipe says so and still exits with 0.
+- A `--keep` run that fails saves the rest of the input once the filter is dead. It doesn't begin,
+  or say so, once the input has ended or failed, the limit or the disk has refused a byte, or a
+  stopping signal has come. The input is partial unless repipe has read its end.
+- `--resume DIR` is refused unless the last run there ended by saying `resumable`. So it's always
+  refused after SIGKILL, a panic or a power cut that came while a run was using DIR.
+- Output is added to `DIR/output` once it has been written. A write that a signal interrupts counts
+  as cut short, even if a stalled reader had taken none of it.
+- A kept file stops at the last piece that fitted the limit, so it may be up to 64 KiB short of it.
+- If DIR can't be synced, repipe says why, and it isn't resumable.
