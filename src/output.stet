@@ -22,6 +22,10 @@ pub fn forward(edit sent: Spool, piece: [u8]) {
   claim if succeeds { sent.stream == earlier + piece[overlap..] }
   claim if succeeds { sent.position == start + piece.size }
 
+  // Only what has gone out is saved, and after a failed write the spool never passes for whole.
+  claim before io.File.write_at(_, _, bytes) { io.write_stdout(bytes) returned _ }
+  claim if io.write_stdout failed _ { not sent.is_whole }
+
   // What's accepted agrees with the forwarded stream, so two different outputs are never joined.
   claim if succeeds and scratch.reads_back() { sent.stream[start..sent.position] == piece }
 
@@ -47,8 +51,12 @@ pub fn forward(edit sent: Spool, piece: [u8]) {
   }
 
   if repeated < piece.size {
+    io.write_stdout(piece[repeated..]) catch e {
+      sent.extend_unsaved(piece[repeated..])  // Any part of it may have gone out.
+      fail OutputError.lost(e)
+    }
+
     sent.extend(piece[repeated..])
-    io.write_stdout(piece[repeated..]) catch e { fail OutputError.lost(e) }
   }
 }
 

@@ -43,3 +43,11 @@ test "nothing is forwarded if the spool can't be read" {
   expect forward(edit sent, "abcd") fails OutputError.unreadable_spool(_)
   expect Stdout.out == "ab".bytes
 }
+
+test "a piece whose write fails is counted, but not saved" {
+  var sent = Spool.create(".")
+  forward(edit sent, "ab")
+  Stdout.write_unbuffered.answer_next(each(:failed(:closed), :torn(1), :canceled))
+  expect forward(edit sent, "cd") fails OutputError.lost(_)
+  expect sent.position == 4 and not sent.is_whole and Disk.write_at.calls.size == 1
+}

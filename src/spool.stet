@@ -73,6 +73,15 @@ pub fn Spool.extend(edit self, bytes: [u8]) {
   @stream = proof_only(@stream + bytes)
 }
 
+// Counts bytes that mustn't be saved, so the spool is never whole again.
+pub fn Spool.extend_unsaved(edit self, bytes: [u8]) {
+  proved require @backlog() == 0
+  claim @stream == old @stream + bytes and not @is_whole
+
+  @is_whole = false
+  @extend(bytes)
+}
+
 fn save(edit file: ScratchFile, end: Size, bytes: [u8]) -> Bool {
   proved require end == file.contents.size
 
