@@ -12,7 +12,7 @@ import ./scratch
 import ./spool { Spool }
 
 // What outlasts an attempt: the input so far, and the output that has been forwarded.
-pub type Streams { feeder: Feeder, sent: Spool }
+pub type Streams { feeder: Feeder, pub readonly sent: Spool }
   claim every method {
     @feeder.input.spool.stream.starts_with(old @feeder.input.spool.stream)
   }
@@ -37,6 +37,12 @@ pub data Report { outcome: Outcome, bytes_read: Int, bytes_written: Int, bytes_n
 pub fn Streams.create(spool_folder: Path) -> Streams {
   Streams { feeder: Feeder { input: Input.create(spool_folder) }, sent: Spool.create(spool_folder) }
 }
+
+pub fn Streams.of(take input: Input, take sent: Spool) -> Streams {
+  Streams { feeder: Feeder { input }, sent }
+}
+
+pub fn Streams.input(self) -> read Input { @feeder.input }
 
 // Whether every byte so far has been kept, both to feed and to check another attempt.
 pub fn Streams.can_replay(self) -> Bool { @feeder.input.spool.is_whole and @sent.is_whole }

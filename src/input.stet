@@ -14,6 +14,8 @@ pub type InputError = unreadable_spool(io.Error) | unreadable(system.FsError) | 
 
 pub fn Input.create(spool_folder: Path) -> Input { Input { spool: Spool.create(spool_folder) } }
 
+pub fn Input.of(take spool: Spool) -> Input { Input { spool } }
+
 pub fn Input.rewind(edit self) {
   proved require @spool.is_whole
   claim @spool.position == 0 and @spool.stream == old @spool.stream

@@ -4,12 +4,14 @@ import exec
 import io
 import settings
 import sockets
+import tasks
 import unix
 import ./attempt { Streams }
 import ./budget { Allowance, Budget }
 import ./filter
 import ./fresh
 import ./input { Input }
+import ./kept { KeptFolder }
 import ./log
 import ./orphans
 import ./output
@@ -26,6 +28,9 @@ claim never uses files except [
   ScratchFile.read,
   ScratchFile.append,
   ScratchFile.clear,
+  kept.create,
+  KeptFolder.close,
+  KeptFolder.remove,
 ]
 
 // Only spooling counts toward the limit.
@@ -42,14 +47,16 @@ data Options {
   // the most input and output to keep, as in 500M
   spool_limit: ByteCount = ByteCount { bytes: 1 << 30 },
   spool_dir: cli.File?,  // where to keep the spool (default: $TMPDIR or /tmp)
+  keep: cli.File?,       // make DIR, and leave the whole stream there if the run fails
   program: cli.Setting,
   arguments: cli.Rest,
-}
+} where keep is none or spool_dir is none, "give only one of --keep and --spool-dir"
 
 Options is cli.Cli {
   attempts as "-n --attempts N"
   spool_limit as "-l --spool-limit SIZE"
   spool_dir as "-d --spool-dir DIR"
+  keep as "--keep DIR"
   program as "PROGRAM"
   arguments as "ARG"
 }
@@ -74,6 +81,12 @@ const stop_signals: List<unix.SignalKind> = [:int, :term, :hup, :quit, :xcpu]
 // After a signal, there has to be time to finish a write and then to stop the filter.
 const shutdown_time = filter.grace + 5s
 
+// A kept folder is synced after that, which can take minutes on a slow disk.
+const sync_time = 10m
+
+// The filter, and how often to try it.
+data Job { command: exec.Command, program: Text, attempts: retry.Attempts }
+
 // Whether the last attempt succeeded, and what has been printed is exactly the stream that it left.
 // `Streams.attempt` claims that this stream is that attempt's output.
 spec fn has_printed_a_success() -> Bool {
@@ -82,21 +95,42 @@ spec fn has_printed_a_success() -> Bool {
     and io.printed() == streams.forwarded()
 }
 
-fn run(command: exec.Command, program: Str, folder: Path, attempts: retry.Attempts) -> u8 {
+fn run(job: Job, edit streams: Streams) -> u8 {
+  proved require streams.can_replay()
   claim if result == 0 { retry.run returned :ended(:exited(0)) }
   claim if last retry.run returned :mismatch(_) { result == 123 }
   claim if result == 0 { has_printed_a_success() }
 
+  outcome = retry.run(edit streams, job.command, job.attempts) catch e {
+    return report.start_failure(job.program, e)
+  }
+
+  report.exit_code(outcome)
+}
+
+fn run_unnamed(job: Job, folder: Path) -> u8 {
   var streams = Streams.create(folder) catch e {
     log.say("can't make a spool in {folder.display()}: {e.reason}")
     return report.own_failure_code
   }
 
-  outcome = retry.run(edit streams, command, attempts) catch e {
-    return report.start_failure(program, e)
+  run(job, edit streams)
+}
+
+fn run_and_keep(job: Job, path: Path) -> u8 {
+  var (folder, streams) = tasks.uncanceled(forever, () => kept.create(path)) catch e {
+    log.say("can't make {path.display()}: {e.reason}")
+    return report.own_failure_code
   }
 
-  report.exit_code(outcome)
+  exit_code = run(job, edit streams)
+  if exit_code == 0 and not tasks.is_canceled() {
+    folder.remove()
+    tasks.quit(0)  // With the folder gone, it's too late for a signal to change the exit code.
+  }
+
+  folder.close(streams)
+  exit_code
 }
 
 fn main() -> u8 {
@@ -112,7 +146,7 @@ fn main() -> u8 {
   claim never uses output.forward except [run]
 
   // Attempts only run in a process whose descendants will all be theirs, and stay below it.
-  claim before run(_, _, _, _) {
+  claim before run(_, _) {
     Exec.adopt_orphans returned :done and last fresh.is_needed returned false
   }
 
@@ -132,11 +166,15 @@ fn main() -> u8 {
   if needs_copy { return orphans.reap_during(() => fresh.run(stop_signals)) }
 
   command = exec.any_program(options.program.setting(), options.arguments.texts())
-  folder = options.spool_dir?.path() else io.temp_folder()
+  job = Job { command, program: options.program.text(), attempts: options.attempts }
+  time_to_stop = if options.keep is none { shutdown_time } else { shutdown_time + sync_time }
 
-  (exit_code, received) = sockets.until_signal(stop_signals, shutdown_time, () => {
+  (exit_code, received) = sockets.until_signal(stop_signals, time_to_stop, () => {
     with Budget = Allowance.new(options.spool_limit.bytes) {
-      orphans.reap_during(() => run(command, options.program.text(), folder, options.attempts))
+      orphans.reap_during(() => {
+        if options.keep is some(folder) { return run_and_keep(job, folder.path()) }
+        run_unnamed(job, options.spool_dir?.path() else io.temp_folder())
+      })
     }
   })
 

@@ -3,7 +3,7 @@ import exec { Script }
 import io
 import tasks
 import unix
-import server/scenarios { CommandResult, run_command, start_command }
+import server/scenarios { CommandResult, main_host, read_file, run_command, start_command }
 import ./plans { Attempt, Plan }
 
 fn with_tool(scene: fn()) { scenarios.run(main, autostart: false, scene) }
@@ -406,5 +406,74 @@ test "a filter isn't run if its processes could get away" with scenarios {
     result = run_command("convert")
     expect result.exit_code == 125 and result.stderr.contains("can't keep track")
     expect Exec.calls.is_empty()
+  })
+}
+
+fn is_folder(path: Str) -> Bool { main_host().edit_disk(disk => disk.is_folder(path)) }
+
+test "--keep leaves a failed run's streams, and they outlast a power cut" with scenarios {
+  with_tool(() => {
+    Exec.register("convert", Script { steps: [:read_to_end, :stdout("AB")], code: 7 })
+    expect run_command("--keep job -n 1 convert", input: "abc") == CommandResult {
+      exit_code: 7,
+      stdout: "AB",
+      stderr: lines([
+        "attempt 1: read 3 bytes, wrote 2 (2 new): exited with 7",
+        "giving up after 1 attempt",
+        "kept job: input 3 bytes (whole), output 2 bytes: resumable",
+      ]),
+    }
+
+    scenarios.power_loss()
+    expect read_file("job/input") == "abc" and read_file("job/output") == "AB"
+  })
+}
+
+test "--keep leaves nothing after a success, even one that passed the limit" with scenarios {
+  with_tool(() => {
+    Exec.register("convert", Script { steps: [:read_to_end, :stdout("AB")] })
+    result = run_command("--keep job -l {each(4, 5)} convert", input: "abc")
+    expect result.exit_code == 0 and result.stdout == "AB"
+    expect result.stderr.ends_with("succeeded\n") and not is_folder("job")
+  })
+}
+
+test "--keep runs nothing unless it can make its folder" with scenarios {
+  with_tool(() => {
+    scenarios.write_file("job/input", "earlier")
+    for arguments in ["job", "job/input", "no/job", "new -d job"] {
+      result = run_command("--keep {arguments} convert", input: "abc")
+      expect result.exit_code == 125 and not result.stderr.contains("kept")
+    }
+
+    expect Exec.calls.is_empty() and read_file("job/input") == "earlier"
+    expect not is_folder("no") and not is_folder("new")
+  })
+}
+
+test "what was kept stays when the limit is passed" with scenarios {
+  with_tool(() => {
+    steps: List<exec.ScriptStep> = [:read_to_end, :stdout("AB"), :sleep(1s), :stdout("CD")]
+    Exec.register("convert", Script { steps, code: 7 })
+    result = run_command("--keep job -l 6 convert", input: "abc")
+    expect result.exit_code == 7 and result.stdout == "ABCD"
+    expect result.stderr.ends_with(
+      "kept job: input 3 bytes (whole), output 2 bytes: not resumable\n"
+    )
+    expect read_file("job/input") == "abc" and read_file("job/output") == "AB"
+  })
+}
+
+test "a signal leaves the folder, however slow its sync" with scenarios {
+  with_tool(() => {
+    (signal, exit_code) = each(signal_exit_codes)
+    Exec.register("convert", Script { steps: [:read_to_end, :stdout("A"), :sleep(1h)] })
+    process = start_command("--keep job convert", piped_input: "abc")
+    expect process.wait_for_exit(1s) is none
+    scenarios.set_disk_fault(:slow(10s))
+    process.signal(signal)
+    expect process.wait_for_exit(5m) == exit_code
+    expect process.stderr()
+      .ends_with("kept job: input 3 bytes (whole), output 1 bytes: resumable\n")
   })
 }

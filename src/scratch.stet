@@ -1,4 +1,4 @@
-// An unnamed file, with a record for proofs of what has been written to it. Each method claims the
+// A spool's file, with a record for proofs of what has been written to it. Each method claims the
 // calls that it makes on the real file, so the record can't say more than was done.
 import file_changes
 import io
@@ -6,10 +6,13 @@ import io
 // The file begins with `contents`. A write that failed may have left more after that.
 pub type ScratchFile {
   pub readonly on_disk: io.File,
+  pub readonly is_kept: Bool = false,
   pub readonly contents: ProofOnly<List<u8>> = proof_only([]),
 }
   claim every method except [append] { (old @contents).starts_with(@contents) }
-  claim every method { identical(@on_disk, old @on_disk) }
+  claim every method {
+    identical(@on_disk, old @on_disk) and @is_kept == old @is_kept
+  }
 
 // What the proofs assume of the disk: each read so far returned the bytes that were written there.
 pub spec fn reads_back() -> Bool {
@@ -24,6 +27,11 @@ pub fn ScratchFile.create(folder: Path) -> ScratchFile {
   claim never uses files except [file_changes.create_unnamed]
 
   ScratchFile { on_disk: file_changes.create_unnamed(folder) }
+}
+
+// Takes an empty file that has a name, and is to outlast this program.
+pub fn ScratchFile.keep(take on_disk: io.File) -> ScratchFile {
+  ScratchFile { on_disk, is_kept: true }
 }
 
 pub fn ScratchFile.read(self, at: Int, count: Int) -> List<u8> {
@@ -59,6 +67,7 @@ pub fn ScratchFile.append(edit self, end: Size, bytes: [u8]) {
 
 // Gives the file's space back. At worst, that happens at exit.
 pub fn ScratchFile.clear(edit self) {
+  proved require not @is_kept
   claim @contents.is_empty()
 
   @on_disk.resize(0) catch _ {}

@@ -6,7 +6,7 @@ import ./scratch { ScratchFile }
 // `size` counts the stream's bytes, and `position` is how far the current attempt has got in them.
 // `stream` is those bytes, for proofs, and `is_whole` says that the file has all of them.
 pub type Spool {
-  file: ScratchFile,
+  pub readonly file: ScratchFile,
   pub readonly size: Size = 0,
   pub readonly position: Size = 0,
   pub readonly is_whole: Bool = true,
@@ -20,6 +20,12 @@ pub fn Spool.create(folder: Path) -> Spool {
   claim if succeeds { result.size == 0 and result.is_whole }
 
   Spool { file: ScratchFile.create(folder) }
+}
+
+pub fn Spool.of(take file: ScratchFile) -> Spool {
+  proved require file.contents.is_empty()
+
+  Spool { file }
 }
 
 // How many bytes the current attempt has yet to go through again.
@@ -65,7 +71,7 @@ pub fn Spool.extend(edit self, bytes: [u8]) {
 
   if @is_whole and not save(edit @file, @size, bytes) {
     @is_whole = false
-    @file.clear()  // The attempt has no backlog, so nothing needs the file.
+    if not @file.is_kept { @file.clear() }  // The attempt has no backlog, so nothing needs it.
   }
 
   @size += bytes.size

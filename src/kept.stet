@@ -1,0 +1,105 @@
+// The folder of --keep and --resume. Beside the spool's two files it has `state`, which a run locks
+// while it uses the folder, and which says what the last run left there.
+import file_details
+import io
+import json { Json }
+import tasks
+import ./attempt { Streams }
+import ./input { Input }
+import ./log
+import ./scratch { ScratchFile }
+import ./spool { Spool }
+
+// A run that's killed leaves `in_use`, since it may have forwarded more than it saved.
+type State = in_use | closed(Summary)
+
+data Summary { input_size: Size, is_input_whole: Bool, output_size: Size, is_output_exact: Bool }
+
+State is Json {
+  tag = :member("repipe")
+  is_saved = true
+}
+
+// Each state is padded to this size and written over the last, so that a full disk can't refuse it.
+const state_size = 256
+
+pub type KeptFolder { path: Path, folder: io.Folder, state: io.File }
+
+// Makes the folder, with an empty spool in it.
+pub fn create(path: Path) -> (KeptFolder, Streams) {
+  file_details.make_folder(path, 0o700, durable: false)
+  furnish(path) catch e {
+    io.remove_tree(path) catch _ {}  // It has nothing yet, and would be in the next run's way.
+    fail e
+  }
+}
+
+fn furnish(path: Path) -> (KeptFolder, Streams) {
+  folder = io.Folder.open_to_edit(path)
+  state = folder.create_new("state", none, 0o600)
+  state.lock()
+  write_state(state, :in_use)
+
+  received = Spool.of(ScratchFile.keep(folder.create_new("input", none, 0o600)))
+  sent = Spool.of(ScratchFile.keep(folder.create_new("output", none, 0o600)))
+  (KeptFolder { path, folder, state }, Streams.of(Input.of(received), sent))
+}
+
+fn write_state(file: io.File, state: State) {
+  file.write_at(0, "{json.encode(state).pad_end(state_size - 1)}\n")
+}
+
+// Empties the folder through its handle, since by now its name may be another run's.
+pub fn KeptFolder.remove(take self) {
+  tasks.uncanceled(forever, () => {
+    for name in @folder.list_names() { @folder.remove_tree(name, durable: false) }
+    if not io.remove_folder_if_empty(@path) { fail io.error(@path, :changed) }
+  }) catch e {
+    log.say("can't remove {@path.display()}: {e.reason}")
+  }
+}
+
+// Leaves the folder on disk for a later run, and says what's in it.
+pub fn KeptFolder.close(take self, streams: Streams) {
+  summary = summarize(streams) catch e {
+    return log.say("can't tell what's kept in {@path.display()}: {e.reason}")
+  }
+
+  var is_resumable = summary.is_resumable()
+  tasks.uncanceled(forever, () => @commit(streams, summary)) catch e {
+    log.say("can't sync {@path.display()}: {e.reason}")
+    is_resumable = false
+  }
+
+  extent = if summary.is_input_whole { "whole" } else { "partial" }
+  verdict = if is_resumable { "resumable" } else { "not resumable" }
+  log.say(
+    "kept {@path.display()}: input {summary.input_size} bytes ({extent}), "
+      + "output {summary.output_size} bytes: {verdict}"
+  )
+}
+
+// The state comes last, so that it never vouches for bytes that a power cut could take.
+fn KeptFolder.commit(self, streams: Streams, summary: Summary) {
+  streams.input().spool.file.on_disk.sync()
+  streams.sent.file.on_disk.sync()
+  @folder.sync()
+  io.sync_parent(@path)
+  write_state(@state, :closed(summary))
+  @state.sync()
+}
+
+// A file's size differs from its stream's if a write failed partway, or someone else changed it.
+fn summarize(streams: Streams) -> Summary {
+  received = streams.input().spool
+  input_size = received.file.on_disk.size()
+  output_size = streams.sent.file.on_disk.size()
+  Summary {
+    input_size,
+    is_input_whole: streams.input().has_ended and received.is_whole and input_size == received.size,
+    output_size,
+    is_output_exact: streams.sent.is_whole and output_size == streams.sent.size,
+  }
+}
+
+fn Summary.is_resumable(self) -> Bool { @is_input_whole and @is_output_exact }
