@@ -44,6 +44,8 @@ pub fn Streams.of(take input: Input, take sent: Spool) -> Streams {
 
 pub fn Streams.input(self) -> read Input { @feeder.input }
 
+pub fn Streams.save_rest_of_input(edit self) { @feeder.input.save_rest() }
+
 // Whether every byte so far has been kept, both to feed and to check another attempt.
 pub fn Streams.can_replay(self) -> Bool { @feeder.input.spool.is_whole and @sent.is_whole }
 

@@ -1,9 +1,14 @@
 // The disk space that the input's spool and the output's spool share.
 import ./log
 
-pub shared port Budget = Allowance { reserve, close }
+pub shared port Budget = Allowance { reserve, close, is_open, end_streaming }
 
-pub type Allowance { limit: Size, used: Size = 0, is_closed: Bool = false }
+pub type Allowance {
+  limit: Size,
+  used: Size = 0,
+  is_closed: Bool = false,
+  is_streaming: Bool = true,
+}
   claim @used <= @limit
 
 pub fn Allowance.new(limit: Size) -> Allowance { Allowance { limit } }
@@ -22,6 +27,12 @@ pub fn Allowance.reserve(edit self, count: Size) -> Bool {
 
 // Ends all spooling, and warns the user the first time.
 pub fn Allowance.close(edit self, reason: Str) {
-  if not @is_closed { log.say("{reason}: streaming on without retries") }
+  consequence = if @is_streaming { "streaming on without retries" } else { "no more can be saved" }
+  if not @is_closed { log.say("{reason}: {consequence}") }
   @is_closed = true
 }
+
+pub fn Allowance.is_open(self) -> Bool { not @is_closed }
+
+// From now on bytes are only being saved, so the warning mustn't say that they stream on.
+pub fn Allowance.end_streaming(edit self) { @is_streaming = false }

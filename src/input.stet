@@ -2,13 +2,21 @@
 // as it arrives.
 import io
 import system
+import tasks
+import ./budget { Budget }
+import ./log
 import ./scratch
 import ./spool { Spool }
 
 const max_piece_bytes = 64 * 1024
 
-// The end is remembered, because a terminal or a growing file may have more to read after it.
-pub type Input { pub readonly spool: Spool, pub readonly has_ended: Bool = false }
+// The end is remembered, because a terminal or a growing file may have more to read after it. So
+// is a failure, because a socket that was reset looks next time as if it ended.
+pub type Input {
+  pub readonly spool: Spool,
+  pub readonly has_ended: Bool = false,
+  has_failed: Bool = false,
+}
 
 pub type InputError = unreadable_spool(io.Error) | unreadable(system.FsError) | canceled
 
@@ -69,8 +77,28 @@ pub fn Input.next(edit self) -> List<u8>? {
       @has_ended = true
       none
     }
-    :failed(reason) => fail InputError.unreadable(reason)
-    :malformed => fail InputError.unreadable(:other)
+    :failed(reason) => {
+      @has_failed = true
+      fail InputError.unreadable(reason)
+    }
+    :malformed => {
+      @has_failed = true
+      fail InputError.unreadable(:other)
+    }
     :timed_out | :canceled => fail InputError.canceled
+  }
+}
+
+// Reads on after the last attempt, for as long as what arrives can be saved.
+pub fn Input.save_rest(edit self) {
+  if @has_ended or @has_failed or not Budget.is_open() or tasks.is_canceled() { return }
+
+  log.say("saving the rest of the input")
+  Budget.end_streaming()
+  @spool.skip_backlog()
+  {
+    while @spool.is_whole and @next() is not none {}
+  } catch e {
+    if e is :unreadable(reason) { log.say("can't read standard input: {reason}") }
   }
 }

@@ -1,10 +1,12 @@
 import clock { FakeRandom }
 import system { FakeDisk, FakeStdin }
 import tasks
+import unix { FakeStderr }
 import ./budget { Allowance, Budget }
 
 with Fs, Disk, FileInfo, FileControl = FakeDisk.new(),
   Random = FakeRandom.new(),
+  Stderr = FakeStderr.new(),
   Budget = Allowance.new(100),
   Stdin = FakeStdin.new("abc")
 
@@ -43,4 +45,21 @@ test "a failed read isn't the end of the input" {
   Stdin.read.answer_next(:failed(:other))
   expect input.next() fails InputError.unreadable(:other)
   expect not input.has_ended
+}
+
+test "the rest is saved after what an attempt had yet to replay" {
+  Stdin.after(1s, "def")
+  var input = Input.create(".")
+  expect input.next() == "abc".bytes
+  input.rewind()
+  input.save_rest()
+  expect input.has_ended and input.spool.file.on_disk.read_all() == "abcdef".bytes
+}
+
+test "an input that fails is never read on to what looks like its end" {
+  var input = Input.create(".")
+  Stdin.read.answer_next(each(:failed(:other), :malformed))
+  if each(false, true) { expect input.next() fails InputError.unreadable(:other) }
+  input.save_rest()
+  expect not input.has_ended and Stdin.read.calls.size == 1
 }

@@ -34,11 +34,12 @@ claim never uses files except [
 ]
 
 // Only spooling counts toward the limit.
-claim never uses Budget except [Spool.extend]
+claim never uses Budget.reserve except [Spool.extend]
+claim never uses Budget.close except [Spool.extend]
 
 // Apart from the text of --help, no byte comes in or goes out without going through its spool.
 claim never uses Stdin except [Input.next]
-claim never uses Input.next except [attempt.Feeder.feed]
+claim never uses Input.next except [attempt.Feeder.feed, Input.save_rest]
 claim never uses Stdout except [output.forward, cli.read, cli.report]
 
 // Runs a filter in a pipeline, and runs it again on the same input if it crashes.
@@ -129,6 +130,7 @@ fn run_and_keep(job: Job, path: Path) -> u8 {
     tasks.quit(0)  // With the folder gone, it's too late for a signal to change the exit code.
   }
 
+  streams.save_rest_of_input()
   folder.close(streams)
   exit_code
 }

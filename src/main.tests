@@ -477,3 +477,73 @@ test "a signal leaves the folder, however slow its sync" with scenarios {
       .ends_with("kept job: input 3 bytes (whole), output 1 bytes: resumable\n")
   })
 }
+
+test "however a run fails, --keep saves the rest of the input" with scenarios {
+  with_tool(() => {
+    Exec.only_scripts = true
+    Exec.register("crash", Script { steps: [:stdout("A")], code: 7 })
+    Exec.register_once("waver", Script { steps: [:stdout("A")], code: 7 })
+    Exec.register("waver", Script { steps: [:stdout("X"), :sleep(1h)] })
+    Exec.register("unread", Script { steps: [:sleep(1s), :stdout("A"), :sleep(1h)] })
+    (program, exit_code, output) = each(
+      ("crash", 7, "1 bytes: resumable"),
+      ("waver", 123, "1 bytes: resumable"),
+      ("missing", 127, "0 bytes: resumable"),
+      ("unread", 141, "0 bytes: not resumable"),
+    )
+
+    process = start_command("--keep job -n 2 {program}")
+    if program == "unread" { process.close_output() }
+    process.type_text("abc")
+    expect process.wait_for_exit(1m) is none
+    process.type_text("def")
+    process.close_input()
+    expect process.wait_for_exit(1m) == exit_code and read_file("job/input") == "abcdef"
+    expect process.stderr().ends_with(lines([
+      "saving the rest of the input",
+      "kept job: input 6 bytes (whole), output {output}",
+    ]))
+  })
+}
+
+test "the limit, a full disk or a signal ends the saving" with scenarios {
+  with_tool(() => {
+    Exec.register("convert", Script { steps: [:stdout("A")], code: 7 })
+    process = start_command("--keep job -n 1 -l 6 convert")
+    process.type_text("abc")
+    expect process.wait_for_exit(1m) is none
+    (exit_code, message) = match each(0..3) {
+      0 => {
+        process.type_text("def")
+        (7, "the spool limit of 6 bytes was passed: no more can be saved")
+      }
+      1 => {
+        main_host().edit_disk(disk => disk.free_bytes = 0)
+        process.type_text("d")
+        (7, "can't write the spool (the disk is full): no more can be saved")
+      }
+      else => {
+        process.signal(:term)
+        (143, "saving the rest of the input")
+      }
+    }
+
+    expect process.wait_for_exit(1m) == exit_code and read_file("job/input") == "abc"
+    expect process.stderr().ends_with(lines([
+      message,
+      "kept job: input 3 bytes (partial), output 1 bytes: not resumable",
+    ]))
+  })
+}
+
+test "the saving doesn't begin after a signal, or once the limit is passed" with scenarios {
+  with_tool(() => {
+    (limit, exit_code) = each((1, 7), (9, 143))
+    Exec.register("convert", Script { steps: [:stdout("AB"), :sleep(1m)], code: 7 })
+    process = start_command("--keep job -l {limit} convert")
+    expect process.wait_for_exit(1s) is none
+    if exit_code == 143 { process.signal(:term) }
+    expect process.wait_for_exit(5m) == exit_code and not process.stderr().contains("saving")
+    expect process.stderr().contains("(partial)")
+  })
+}

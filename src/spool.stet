@@ -39,6 +39,9 @@ pub fn Spool.rewind(edit self) {
   @position = 0
 }
 
+// Passes over the backlog, when no attempt needs it.
+pub fn Spool.skip_backlog(edit self) { @position = @size }
+
 // Returns the next `count` bytes of the backlog.
 pub fn Spool.replay(edit self, count: Int) -> List<u8> {
   proved require 0 < count <= @backlog()
