@@ -3,7 +3,7 @@ stet 55 sha384:26ddffcae810c9e652173bd82c143449b901fbec22662ef3d37be99e9c436ea6b
 // All that this program may access. If its code needs more, stet check says what to add.
 limits src/main.stet
   may read /proc
-  may edit $--keep, $--spool-dir, $TMPDIR, /tmp
+  may edit $--keep, $--resume, $--spool-dir, $TMPDIR, /tmp
   // `$1 *` would refuse a filter that's kept in /tmp or in the spool's folder.
   may run anything
   only src/main, src/fresh may use exec.any_program

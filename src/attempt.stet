@@ -44,6 +44,8 @@ pub fn Streams.of(take input: Input, take sent: Spool) -> Streams {
 
 pub fn Streams.input(self) -> read Input { @feeder.input }
 
+pub fn Streams.size(self) -> Int { @feeder.input.spool.size + @sent.size }
+
 pub fn Streams.save_rest_of_input(edit self) { @feeder.input.save_rest() }
 
 // Whether every byte so far has been kept, both to feed and to check another attempt.

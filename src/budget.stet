@@ -11,7 +11,11 @@ pub type Allowance {
 }
   claim @used <= @limit
 
-pub fn Allowance.new(limit: Size) -> Allowance { Allowance { limit } }
+pub fn Allowance.new(limit: Size, used: Size = 0) -> Allowance {
+  proved require used <= limit
+
+  Allowance { limit, used }
+}
 
 // Returns whether `count` more bytes may be spooled. After one refusal nothing more may, since a
 // spool with a gap is no use.

@@ -22,7 +22,7 @@ pub type InputError = unreadable_spool(io.Error) | unreadable(system.FsError) | 
 
 pub fn Input.create(spool_folder: Path) -> Input { Input { spool: Spool.create(spool_folder) } }
 
-pub fn Input.of(take spool: Spool) -> Input { Input { spool } }
+pub fn Input.of(take spool: Spool, has_ended: Bool) -> Input { Input { spool, has_ended } }
 
 pub fn Input.rewind(edit self) {
   proved require @spool.is_whole

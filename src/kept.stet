@@ -7,7 +7,6 @@ import tasks
 import ./attempt { Streams }
 import ./input { Input }
 import ./log
-import ./scratch { ScratchFile }
 import ./spool { Spool }
 
 // A run that's killed leaves `in_use`, since it may have forwarded more than it saved.
@@ -25,6 +24,29 @@ const state_size = 256
 
 pub type KeptFolder { path: Path, folder: io.Folder, state: io.File }
 
+pub type Refusal =
+  | not_kept
+  | in_use
+  | unfinished
+  | partial_input
+  | inexact_output
+  | resized(name: Text, was: Size, now: Size)
+  | over_limit(size: Int, limit: Size)
+  | unusable(io.Error)
+
+pub fn Refusal.reason(self) -> Text {
+  match self {
+    :not_kept => "repipe didn't keep it"
+    :in_use => "another run is using it"
+    :unfinished => "its last run didn't finish saving it, so what was forwarded isn't known"
+    :partial_input => "its input is partial"
+    :inexact_output => "its output may not be exactly what was forwarded"
+    :resized(name, was, now) => "the size of its {name} has changed from {was} to {now} bytes"
+    :over_limit(size, limit) => "its {size} bytes pass the spool limit of {limit} bytes"
+    :unusable(e) => e.unquoted()
+  }
+}
+
 // Makes the folder, with an empty spool in it.
 pub fn create(path: Path) -> (KeptFolder, Streams) {
   file_details.make_folder(path, 0o700, durable: false)
@@ -40,9 +62,49 @@ fn furnish(path: Path) -> (KeptFolder, Streams) {
   state.lock()
   write_state(state, :in_use)
 
-  received = Spool.of(ScratchFile.keep(folder.create_new("input", none, 0o600)))
-  sent = Spool.of(ScratchFile.keep(folder.create_new("output", none, 0o600)))
-  (KeptFolder { path, folder, state }, Streams.of(Input.of(received), sent))
+  received = Spool.keep(folder.create_new("input", none, 0o600))
+  sent = Spool.keep(folder.create_new("output", none, 0o600))
+  (KeptFolder { path, folder, state }, Streams.of(Input.of(received, has_ended: false), sent))
+}
+
+// Takes up what the last run left, or fails with a Refusal.
+pub fn reopen(path: Path, limit: Size) -> (KeptFolder, Streams) {
+  {
+    folder = io.Folder.open_to_edit(path)
+    if not folder.exists("state") { fail Refusal.not_kept }
+    state = folder.open_to_write("state", create: false)
+    state.lock(wait: 0s) catch io.Error { reason: :busy, .. } { fail Refusal.in_use }
+
+    summary = read_summary(state)
+    if not summary.is_input_whole { fail Refusal.partial_input }
+    if not summary.is_output_exact { fail Refusal.inexact_output }
+
+    received = reopen_spool(folder, "input", summary.input_size)
+    sent = reopen_spool(folder, "output", summary.output_size)
+    streams = Streams.of(Input.of(received, has_ended: true), sent)
+    if streams.size() > limit { fail Refusal.over_limit(streams.size(), limit) }
+
+    // Or after a power cut, what this run forwards could be forwarded again.
+    write_state(state, :in_use)
+    state.sync()
+    (KeptFolder { path, folder, state }, streams)
+  } catch io.Error(e) {
+    fail Refusal.unusable(e)
+  }
+}
+
+fn reopen_spool(folder: io.Folder, name: Str, size: Size) -> Spool {
+  file = folder.open_to_write(name, create: false)
+  found = file.size()
+  if found != size { fail Refusal.resized(name, size, found) }
+  Spool.keep(file, size)
+}
+
+fn read_summary(file: io.File) -> Summary {
+  text = file.read_exact(0, state_size) else fail Refusal.not_kept
+  state = json.decode_saved<State>(text) catch _ { fail Refusal.not_kept }
+  :closed(summary) = state else fail Refusal.unfinished
+  summary
 }
 
 fn write_state(file: io.File, state: State) {

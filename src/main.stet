@@ -29,6 +29,7 @@ claim never uses files except [
   ScratchFile.append,
   ScratchFile.clear,
   kept.create,
+  kept.reopen,
   KeptFolder.close,
   KeptFolder.remove,
 ]
@@ -49,15 +50,19 @@ data Options {
   spool_limit: ByteCount = ByteCount { bytes: 1 << 30 },
   spool_dir: cli.File?,  // where to keep the spool (default: $TMPDIR or /tmp)
   keep: cli.File?,       // make DIR, and leave the whole stream there if the run fails
+  resume: cli.File?,     // go on with the stream that was kept in DIR
   program: cli.Setting,
   arguments: cli.Rest,
-} where keep is none or spool_dir is none, "give only one of --keep and --spool-dir"
+}
+  where [spool_dir is not none, keep is not none, resume is not none].count(given => given) <= 1,
+    "give only one of --spool-dir, --keep and --resume"
 
 Options is cli.Cli {
   attempts as "-n --attempts N"
   spool_limit as "-l --spool-limit SIZE"
   spool_dir as "-d --spool-dir DIR"
   keep as "--keep DIR"
+  resume as "--resume DIR"
   program as "PROGRAM"
   arguments as "ARG"
 }
@@ -85,8 +90,8 @@ const shutdown_time = filter.grace + 5s
 // A kept folder is synced after that, which can take minutes on a slow disk.
 const sync_time = 10m
 
-// The filter, and how often to try it.
-data Job { command: exec.Command, program: Text, attempts: retry.Attempts }
+// The filter, how often to try it, and how much may be spooled for it.
+data Job { command: exec.Command, program: Text, attempts: retry.Attempts, limit: Size }
 
 // Whether the last attempt succeeded, and what has been printed is exactly the stream that it left.
 // `Streams.attempt` claims that this stream is that attempt's output.
@@ -115,7 +120,7 @@ fn run_unnamed(job: Job, folder: Path) -> u8 {
     return report.own_failure_code
   }
 
-  run(job, edit streams)
+  with Budget = Allowance.new(job.limit) { run(job, edit streams) }
 }
 
 fn run_and_keep(job: Job, path: Path) -> u8 {
@@ -124,13 +129,26 @@ fn run_and_keep(job: Job, path: Path) -> u8 {
     return report.own_failure_code
   }
 
-  exit_code = run(job, edit streams)
-  if exit_code == 0 and not tasks.is_canceled() {
-    folder.remove()
-    tasks.quit(0)  // With the folder gone, it's too late for a signal to change the exit code.
+  with Budget = Allowance.new(job.limit) {
+    exit_code = run(job, edit streams)
+    if exit_code == 0 and not tasks.is_canceled() {
+      folder.remove()
+      tasks.quit(0)  // With the folder gone, it's too late for a signal to change the exit code.
+    }
+
+    streams.save_rest_of_input()
+    folder.close(streams)
+    exit_code
+  }
+}
+
+fn resume(job: Job, path: Path) -> u8 {
+  var (folder, streams) = tasks.uncanceled(forever, () => kept.reopen(path, job.limit)) catch e {
+    log.say("resume of {path.display()} refused: {e.reason()}")
+    return report.own_failure_code
   }
 
-  streams.save_rest_of_input()
+  exit_code = with Budget = Allowance.new(job.limit, streams.size()) { run(job, edit streams) }
   folder.close(streams)
   exit_code
 }
@@ -168,16 +186,22 @@ fn main() -> u8 {
   if needs_copy { return orphans.reap_during(() => fresh.run(stop_signals)) }
 
   command = exec.any_program(options.program.setting(), options.arguments.texts())
-  job = Job { command, program: options.program.text(), attempts: options.attempts }
-  time_to_stop = if options.keep is none { shutdown_time } else { shutdown_time + sync_time }
+  job = Job {
+    command,
+    program: options.program.text(),
+    attempts: options.attempts,
+    limit: options.spool_limit.bytes,
+  }
+
+  is_kept = options.keep is not none or options.resume is not none
+  time_to_stop = if is_kept { shutdown_time + sync_time } else { shutdown_time }
 
   (exit_code, received) = sockets.until_signal(stop_signals, time_to_stop, () => {
-    with Budget = Allowance.new(options.spool_limit.bytes) {
-      orphans.reap_during(() => {
-        if options.keep is some(folder) { return run_and_keep(job, folder.path()) }
-        run_unnamed(job, options.spool_dir?.path() else io.temp_folder())
-      })
-    }
+    orphans.reap_during(() => {
+      if options.keep is some(folder) { return run_and_keep(job, folder.path()) }
+      if options.resume is some(folder) { return resume(job, folder.path()) }
+      run_unnamed(job, options.spool_dir?.path() else io.temp_folder())
+    })
   })
 
   if received is some(signal) { Signals.exit_with_signal(signal) }

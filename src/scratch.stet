@@ -29,9 +29,12 @@ pub fn ScratchFile.create(folder: Path) -> ScratchFile {
   ScratchFile { on_disk: file_changes.create_unnamed(folder) }
 }
 
-// Takes an empty file that has a name, and is to outlast this program.
-pub fn ScratchFile.keep(take on_disk: io.File) -> ScratchFile {
-  ScratchFile { on_disk, is_kept: true }
+// Takes a file that is to outlast this program, and in which earlier runs left `size` bytes. The
+// record has zeros in their place, so a claim about a resume has to be proved for any contents.
+pub fn ScratchFile.keep(take on_disk: io.File, size: Size) -> ScratchFile {
+  claim result.is_kept and result.contents.size == size
+
+  ScratchFile { on_disk, is_kept: true, contents: proof_only(range_list(0, size).map(_ => u8(0))) }
 }
 
 pub fn ScratchFile.read(self, at: Int, count: Int) -> List<u8> {

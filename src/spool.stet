@@ -22,10 +22,10 @@ pub fn Spool.create(folder: Path) -> Spool {
   Spool { file: ScratchFile.create(folder) }
 }
 
-pub fn Spool.of(take file: ScratchFile) -> Spool {
-  proved require file.contents.is_empty()
-
-  Spool { file }
+// A spool in a kept file, which has the stream's first `size` bytes.
+pub fn Spool.keep(take on_disk: io.File, size: Size = 0) -> Spool {
+  file = ScratchFile.keep(on_disk, size)
+  Spool { stream: proof_only(file.contents), file, size }
 }
 
 // How many bytes the current attempt has yet to go through again.
