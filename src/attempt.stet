@@ -180,6 +180,8 @@ fn relay(running: Filter, edit sent: Spool) -> Outcome {
       invariant io.printed() is some(printed) and sent.stream == old sent.stream + printed
       invariant if scratch.reads_back() { sent.stream[..sent.position] == filter.output_so_far() }
 
+      // A write that began now would count as cut short, and a kept run couldn't be resumed.
+      if tasks.is_canceled() { fail PipeError.canceled }
       output.forward(edit sent, piece)
     }
 
