@@ -113,11 +113,15 @@ fn write_state(file: io.File, state: State) {
 
 // Empties the folder through its handle, since by now its name may be another run's.
 pub fn KeptFolder.remove(take self) {
-  tasks.uncanceled(forever, () => {
+  is_gone = tasks.uncanceled(forever, () => {
     for name in @folder.list_names() { @folder.remove_tree(name, durable: false) }
-    if not io.remove_folder_if_empty(@path) { fail io.error(@path, :changed) }
+    io.remove_folder_if_empty(@path)
   }) catch e {
-    log.say("can't remove {@path.display()}: {e.reason}")
+    return log.say("can't remove {@path.display()}: {e.reason}")
+  }
+
+  if not is_gone {
+    log.say("can't remove {@path.display()}: it has been moved, or isn't empty")
   }
 }
 

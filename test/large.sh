@@ -1,5 +1,5 @@
 #!/bin/bash
-# The default limit of 1 GiB: a stream that fills it exactly, and one that's a byte longer.
+# The default limit of 1 GiB: streams that fill it exactly, and one that's a byte longer.
 set -eu
 . "$(dirname "$0")/helpers.sh"
 
@@ -19,3 +19,10 @@ expect_line "attempt 2: read $half bytes, wrote $half (0 new): succeeded"
 stream $((half + 1)) | repipe -d . sh -c "$crash_once" passes | cmp - <(stream $((half + 1)))
 expect_code 9
 expect_line "retry refused: the spool doesn't hold the whole stream"
+
+stream $half | repipe --keep job sh -c 'head -c 200000000; exit 9' | cmp - <(stream 200000000)
+expect_code 9
+repipe --resume job cat | cmp - <(stream $half | tail -c +200000001)
+expect_code 0
+expect_line "kept job: input $half bytes (whole), output $half bytes: resumable"
+rm -r job

@@ -10,7 +10,7 @@ measure='[ /proc/$PPID/exe -ef "$PROGRAM" ] && grep VmHWM /proc/$PPID/status > p
 
 expect_small() {
   local kib
-  expect_code 0
+  expect_code "${1:-0}"
   read -r _ kib _ < peak
   rm peak
   [ "$kib" -le $max_kib ] || fail "repipe took $kib KiB"
@@ -39,4 +39,11 @@ expect_small
 zeros 100M | repipe -d . sh -c "sleep 1; cat; $measure" > /dev/null
 expect_small
 zeros 100M | repipe -d . sh -c "exec <&-; sleep 1; $measure"
+expect_small
+
+# A stream that's saved after a failure, and then resumed.
+{ zeros 100M; grep VmHWM "/proc/$(cat pid)/status" > peak; } \
+  | repipe --keep job -n 1 sh -c 'echo $PPID > pid; exit 1'
+expect_small 1
+repipe --resume job sh -c "cat; $measure" > /dev/null
 expect_small

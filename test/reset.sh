@@ -44,3 +44,10 @@ expect_code 125
 repipe_until_reset head -c 100000 | { sleep 5; cat; } | cmp - in
 expect_code 0
 expect_line "attempt 1: read 100000 bytes, wrote 100000 (100000 new): succeeded"
+
+# What a kept run saved before the failure isn't taken for the whole input.
+for filter in cat no-such-filter; do
+  repipe_until_reset --keep "job-$filter" "$filter" > /dev/null
+  grep -q "kept job-$filter: input 100000 bytes (partial), .*: not resumable" err || fail "$(cat err)"
+done
+expect_code 127
