@@ -412,6 +412,7 @@ test "a filter isn't run if its processes could get away" with scenarios {
 fn is_folder(path: Str) -> Bool { main_host().edit_disk(disk => disk.is_folder(path)) }
 
 test "--keep leaves a failed run's streams, and they outlast a power cut" with scenarios {
+  run_as_written()  // A damaged count of attempts would keep this filter crashing for minutes.
   with_tool(() => {
     Exec.register("convert", Script { steps: [:read_to_end, :stdout("AB")], code: 7 })
     expect run_command("--keep job -n 1 convert", input: "abc") == CommandResult {
@@ -479,6 +480,7 @@ test "a signal leaves the folder, however slow its sync" with scenarios {
 }
 
 test "however a run fails, --keep saves the rest of the input" with scenarios {
+  run_as_written()  // A damaged count of attempts would keep this filter crashing for minutes.
   with_tool(() => {
     Exec.only_scripts = true
     Exec.register("crash", Script { steps: [:stdout("A")], code: 7 })
@@ -507,6 +509,7 @@ test "however a run fails, --keep saves the rest of the input" with scenarios {
 }
 
 test "the limit, a full disk or a signal ends the saving" with scenarios {
+  run_as_written()  // A damaged count of attempts would keep this filter crashing for minutes.
   with_tool(() => {
     Exec.register("convert", Script { steps: [:stdout("A")], code: 7 })
     process = start_command("--keep job -n 1 -l 6 convert")
@@ -651,5 +654,100 @@ test "--resume can't be given with --keep or --spool-dir" with scenarios {
     keep_a_crash()
     expect run_command("--resume job {each("--keep new", "-d job")} fixed").exit_code == 125
     expect Exec.calls.size == 1 and not is_folder("new")
+  })
+}
+
+test "any kept run and its resumes match the model" (series: plans.Series) with scenarios {
+  run_as_written()  // The model is of these arguments.
+  expected = series.expected()
+  with_tool(() => {
+    for index, run in series.runs {
+      script = Script { steps: [:read_to_end, :stdout(run.output())], code: Int(run.crashes) }
+      Exec.register("convert{index}", script)
+      (option, input) = if index == 0 { ("--keep", series.input) } else { ("--resume", [0]) }
+      limit = run.limit.map(bytes => "-l {bytes}") else ""
+      result = run_command("{option} job -n 1 {limit} convert{index}", input: input)
+      kept = result.stderr.cut_text("repipe: kept job: ").1.map(rest => copy rest.trim_end())
+      expect plans.Seen { exit_code: result.exit_code, stdout: result.stdout, kept }
+        == expected[index]
+    }
+
+    // The fake gives a child's input as text, so the bytes are compared in the file.
+    for attempt in 0..Exec.calls.size { expect Exec.stdin_of(attempt) == series.input.utf8_lossy() }
+    if expected[0].kept is some(line) and line.contains("whole") {
+      expect scenarios.read_file_bytes("job/input") == series.input
+    }
+  })
+}
+
+// Doubles each byte as it comes, and "crash N" does so only N times.
+fn kept_doubler(program: Str) -> u8 {
+  var left = program.trim_prefix("crash").to_int() else Int.max_value()
+  while left > 0 {
+    match Stdin.read(1) {
+      :ok(byte) => io.write_stdout(byte + byte) catch _ { return 1 }
+      :closed => return 0
+      else => return 1
+    }
+
+    left -= 1
+  }
+
+  1
+}
+
+test "whatever fails in a run or a resume, no byte is forwarded twice or skipped" with scenarios {
+  scenarios.run(main, autostart: false, other_programs: kept_doubler, () => {
+    commands = ["--keep job -n 1 crash1", "--resume job -n 1 crash2", "--resume job fixed"]
+    unlucky = each(0..3)
+    var joined = ""
+    for index, command in commands[..] + ["--resume job fixed"] {
+      result = if index == unlucky {
+        simulate(() => run_command(command, input: "abcd"))
+      } else {
+        run_command(command, input: "abcd")
+      }
+
+      joined.add(result.stdout)
+      expect "aabbccdd".starts_with(joined) and result.exit_code != 123
+      if result.exit_code == 0 { expect joined == "aabbccdd" }
+      if index < unlucky or result.stderr.ends_with(": resumable\n") {
+        expect read_file("job/input") == "abcd" and read_file("job/output") == joined
+      }
+    }
+  })
+}
+
+test "a folder that can't be synced isn't resumable" with scenarios {
+  with_capitals(() => {
+    scenarios.set_disk_fault(:error_after(each(0..4)))
+    result = run_command("--keep job -n 1 crash", input: "abc")
+    expect result.exit_code == 7 and result.stderr.contains("can't sync job")
+    expect result.stderr.ends_with("not resumable\n")
+    scenarios.set_disk_fault(:ok)
+    expect run_command("--resume job fixed").exit_code == 125
+  })
+}
+
+test "a disk that fills up after the stream was saved doesn't prevent a resume" with scenarios {
+  with_capitals(() => {
+    Exec.register("slow", Script { steps: [:read_to_end, :stdout("A"), :sleep(1m)], code: 7 })
+    process = start_command("--keep job -n 1 slow", piped_input: "abc")
+    expect process.wait_for_exit(1s) is none
+    main_host().edit_disk(disk => disk.free_bytes = 0)
+    expect process.wait_for_exit(5m) == 7 and process.stderr().ends_with(": resumable\n")
+    expect run_command("--resume job fixed").stdout == "BC"
+  })
+}
+
+test "a signal around a success either leaves the folder whole, or is too late" with scenarios {
+  with_tool(() => {
+    Exec.register("convert", Script { steps: [:read_to_end, :stdout("A"), :sleep(1s)] })
+    scenarios.set_disk_fault(:slow(1s))
+    process = start_command("--keep job convert", piped_input: "abc")
+    (delay, exit_code) = each((900ms, 143), (1500ms, 0))
+    expect process.wait_for_exit(delay) is none
+    process.signal(:term)
+    expect process.wait_for_exit(1m) == exit_code and is_folder("job") == (exit_code != 0)
   })
 }

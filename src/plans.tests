@@ -163,3 +163,44 @@ fn find_mismatch(sent: Str, output: Str, ending: Ending) -> (Int, Text)? {
 
   none
 }
+
+// A run with --keep and three with --resume, each of one attempt. Its filter reads all the input.
+pub data Series { input: Input, runs: [Run; 4] }
+pub data Run { limit: Limit?, size: Count, flaws: Flaws, crashes: Bool }
+
+pub fn Run.output(self) -> Text {
+  Attempt { pieces: [@size], flaws: @flaws, ending: :success }.output()
+}
+
+// What a user should see of one of them. `kept` is its last line, if it leaves the folder.
+pub data Seen { exit_code: Int, stdout: Text = "", kept: Text? = none }
+
+pub fn Series.expected(self) -> List<Seen> {
+  var all = List<Seen>(), sent = "", saved = 0, is_resumable = false
+  for index, run in @runs {
+    limit = run.limit.map(bytes => Int(bytes)) else (1 << 30)
+    if index > 0 and (not is_resumable or @input.size + sent.size > limit) {
+      all.push(Seen { exit_code: 125 })
+      continue
+    }
+
+    output = run.output()
+    mismatch = find_mismatch(sent, output, if run.crashes { :exits_1 } else { :success })
+    fresh = if mismatch is none { output[min(sent.size, output.size)..] } else { "" }
+    sent.add(fresh)
+    exit_code = if mismatch is not none { 123 } else if run.crashes { 1 } else { 0 }
+    if index == 0 and exit_code == 0 {
+      all.push(Seen { exit_code, stdout: fresh })
+      continue
+    }
+
+    is_resumable = @input.size + sent.size <= limit
+    if is_resumable { saved = sent.size }
+    input = if @input.size <= limit { "{@input.size} bytes (whole)" } else { "0 bytes (partial)" }
+    verdict = if is_resumable { "resumable" } else { "not resumable" }
+    kept = "input {input}, output {saved} bytes: {verdict}"
+    all.push(Seen { exit_code, stdout: fresh, kept })
+  }
+
+  all
+}
