@@ -83,7 +83,7 @@ pub fn Streams.attempt(edit self, command: exec.Command) -> Report {
 
   // What goes downstream only ever continues what went before, and all of it is written unless the
   // output fails.
-  claim if succeeds and result.outcome is not :output_failed(_) {
+  claim if fails or result.outcome is not :output_failed(_) or @sent.is_whole {
     io.printed() is some(printed) and @sent.stream == old @sent.stream + printed
   }
 
@@ -165,7 +165,7 @@ fn relay(running: Filter, edit sent: Spool) -> Outcome {
 
   // The ending is the filter's own, and what's printed is what the stream has grown by.
   claim if result is :ended(ending) { last Filter.wait returned some(seen) and ending == seen }
-  claim if result is not :output_failed(_) {
+  claim if result is not :output_failed(_) or sent.is_whole {
     io.printed() is some(printed) and sent.stream == old sent.stream + printed
   }
 

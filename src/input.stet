@@ -56,6 +56,7 @@ pub fn Input.next(edit self) -> List<u8>? {
   // An attempt is only told of the end once it has had every byte of an input that really ended.
   claim if succeeds and result is none { @has_ended and start == @spool.stream.size }
   claim @has_ended == (old @has_ended or Stdin.read returned :closed)
+  claim @has_failed == (old @has_failed or Stdin.read returned :failed(_) | :malformed)
 
   // Passing the spool limit is no reason to fail.
   claim if fails {
@@ -91,6 +92,10 @@ pub fn Input.next(edit self) -> List<u8>? {
 
 // Reads on after the last attempt, for as long as what arrives can be saved.
 pub fn Input.save_rest(edit self) {
+  // Reading on after a failure could find an end that isn't the stream's.
+  claim if old @has_failed { Stdin.read never called }
+  claim before Input.next(input) { not input.has_failed }
+
   if @has_ended or @has_failed or not Budget.is_open() or tasks.is_canceled() { return }
 
   log.say("saving the rest of the input")

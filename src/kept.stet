@@ -47,8 +47,15 @@ pub fn Refusal.reason(self) -> Text {
   }
 }
 
+spec fn are_kept(streams: Streams) -> Bool {
+  streams.can_replay() and streams.input().spool.file.is_kept and streams.sent.file.is_kept
+}
+
 // Makes the folder, with an empty spool in it.
 pub fn create(path: Path) -> (KeptFolder, Streams) {
+  claim if succeeds { result.1.forwarded().is_empty() and are_kept(result.1) }
+  claim before io.remove_tree(_, _) { file_details.make_folder returned _ }
+
   file_details.make_folder(path, 0o700, durable: false)
   furnish(path) catch e {
     io.remove_tree(path) catch _ {}  // It has nothing yet, and would be in the next run's way.
@@ -69,6 +76,38 @@ fn furnish(path: Path) -> (KeptFolder, Streams) {
 
 // Takes up what the last run left, or fails with a Refusal.
 pub fn reopen(path: Path, limit: Size) -> (KeptFolder, Streams) {
+  // The last run has vouched for both streams, at these very sizes.
+  claim if succeeds {
+    last read_summary returned summary
+      and summary.is_input_whole
+      and summary.is_output_exact
+      and summary.input_size == result.1.input().spool.size
+      and summary.output_size == result.1.sent.size
+  }
+
+  claim if succeeds { are_kept(result.1) and result.1.input().has_ended }
+  claim if succeeds { result.1.size() <= limit }
+
+  // Nothing is changed but the state, and that only under the lock and after every check.
+  claim before read_summary(_) { io.File.lock returned _ }
+  claim before write_state(_, state) { state == :in_use }
+  claim if fails Refusal(refusal) and refusal is not :unusable(_) { write_state never called }
+  claim never uses files except [
+    files.read,
+    io.Folder.open_to_edit,
+    io.Folder.open_to_write,
+    io.File.lock,
+    io.File.sync,
+    write_state,
+  ]
+
+  // The folder is marked as in use on the disk, before anything more can be forwarded.
+  claim before io.File.sync(file) {
+    last write_state(marked, _) returned _ and identical(file, marked)
+  }
+
+  claim if succeeds { io.File.sync returned _ }
+
   {
     folder = io.Folder.open_to_edit(path)
     if not folder.exists("state") { fail Refusal.not_kept }
@@ -84,7 +123,6 @@ pub fn reopen(path: Path, limit: Size) -> (KeptFolder, Streams) {
     streams = Streams.of(Input.of(received, has_ended: true), sent)
     if streams.size() > limit { fail Refusal.over_limit(streams.size(), limit) }
 
-    // Or after a power cut, what this run forwards could be forwarded again.
     write_state(state, :in_use)
     state.sync()
     (KeptFolder { path, folder, state }, streams)
@@ -94,6 +132,8 @@ pub fn reopen(path: Path, limit: Size) -> (KeptFolder, Streams) {
 }
 
 fn reopen_spool(folder: io.Folder, name: Str, size: Size) -> Spool {
+  claim if succeeds { last io.File.size returned found and found == result.size }
+
   file = folder.open_to_write(name, create: false)
   found = file.size()
   if found != size { fail Refusal.resized(name, size, found) }
@@ -125,8 +165,36 @@ pub fn KeptFolder.remove(take self) {
   }
 }
 
+spec fn is_saved(spool: Spool, size: Int) -> Bool {
+  spool.is_whole and spool.file.contents == spool.stream and size == spool.stream.size
+}
+
+spec fn is_synced(spool: Spool) -> Bool {
+  any io.File.sync(file) returned _ { identical(file, spool.file.on_disk) }
+}
+
 // Leaves the folder on disk for a later run, and says what's in it.
 pub fn KeptFolder.close(take self, streams: Streams) {
+  // It only vouches for an input that reached its end, and for files that have all of their
+  // streams.
+  claim before write_state(file, state) {
+    identical(file, @state)
+      and state is :closed(summary)
+      and (not summary.is_input_whole
+        or streams.input().has_ended and is_saved(streams.input().spool, summary.input_size))
+      and (not summary.is_output_exact or is_saved(streams.sent, summary.output_size))
+  }
+
+  // It doesn't vouch for bytes that a power cut could take.
+  claim before write_state(_, _) { is_synced(streams.input().spool) and is_synced(streams.sent) }
+  claim never uses files except [
+    files.read,
+    io.File.sync,
+    io.Folder.sync,
+    io.sync_parent,
+    write_state,
+  ]
+
   summary = summarize(streams) catch e {
     return log.say("can't tell what's kept in {@path.display()}: {e.reason}")
   }
@@ -145,7 +213,6 @@ pub fn KeptFolder.close(take self, streams: Streams) {
   )
 }
 
-// The state comes last, so that it never vouches for bytes that a power cut could take.
 fn KeptFolder.commit(self, streams: Streams, summary: Summary) {
   streams.input().spool.file.on_disk.sync()
   streams.sent.file.on_disk.sync()

@@ -34,6 +34,8 @@ claim never uses files except [
   KeptFolder.remove,
 ]
 
+claim never uses KeptFolder.remove except [run_and_keep]
+
 // Only spooling counts toward the limit.
 claim never uses Budget.reserve except [Spool.extend]
 claim never uses Budget.close except [Spool.extend]
@@ -93,19 +95,30 @@ const sync_time = 10m
 // The filter, how often to try it, and how much may be spooled for it.
 data Job { command: exec.Command, program: Text, attempts: retry.Attempts, limit: Size }
 
-// Whether the last attempt succeeded, and what has been printed is exactly the stream that it left.
-// `Streams.attempt` claims that this stream is that attempt's output.
-spec fn has_printed_a_success() -> Bool {
+// Whether the last attempt succeeded, and what has been printed after `earlier` is exactly the rest
+// of the stream that it left. `Streams.attempt` claims that this stream is that attempt's output.
+spec fn has_printed_a_success(earlier: [u8]) -> Bool {
   last Streams.attempt(streams, _) returned latest
     and latest.outcome is :ended(:exited(0))
-    and io.printed() == streams.forwarded()
+    and io.printed() is some(printed)
+    and earlier + printed == streams.forwarded()
+}
+
+// Whether `code` is the exit code of the attempts, or 125 if they never began.
+spec fn is_exit_code(code: u8) -> Bool {
+  if last run returned latest { code == latest } else { code == 125 }
 }
 
 fn run(job: Job, edit streams: Streams) -> u8 {
   proved require streams.can_replay()
   claim if result == 0 { retry.run returned :ended(:exited(0)) }
   claim if last retry.run returned :mismatch(_) { result == 123 }
-  claim if result == 0 { has_printed_a_success() }
+  claim if result == 0 { has_printed_a_success((old streams).forwarded()) }
+
+  // However it ends, a spool that's still whole has gained exactly what was printed.
+  claim if streams.sent.is_whole {
+    io.printed() is some(printed) and streams.forwarded() == (old streams).forwarded() + printed
+  }
 
   outcome = retry.run(edit streams, job.command, job.attempts) catch e {
     return report.start_failure(job.program, e)
@@ -115,6 +128,9 @@ fn run(job: Job, edit streams: Streams) -> u8 {
 }
 
 fn run_unnamed(job: Job, folder: Path) -> u8 {
+  claim run.calls.size <= 1 and is_exit_code(result)
+  claim before run(_, streams) { streams.forwarded().is_empty() }
+
   var streams = Streams.create(folder) catch e {
     log.say("can't make a spool in {folder.display()}: {e.reason}")
     return report.own_failure_code
@@ -124,6 +140,17 @@ fn run_unnamed(job: Job, folder: Path) -> u8 {
 }
 
 fn run_and_keep(job: Job, path: Path) -> u8 {
+  claim run.calls.size <= 1 and is_exit_code(result)
+  claim before run(_, streams) { streams.forwarded().is_empty() }
+
+  // Only a success removes the folder, and every other run closes it once nothing more can go out.
+  claim before KeptFolder.remove(_) { last run returned 0 }
+  claim before tasks.Exit.quit(code) { code == 0 and last run returned 0 }
+  claim after run(_, _) returned _ { KeptFolder.close called }
+  claim before KeptFolder.close(_, streams) {
+    last run(_, left) returned _ and identical(streams.sent, left.sent)
+  }
+
   var (folder, streams) = tasks.uncanceled(forever, () => kept.create(path)) catch e {
     log.say("can't make {path.display()}: {e.reason}")
     return report.own_failure_code
@@ -143,6 +170,18 @@ fn run_and_keep(job: Job, path: Path) -> u8 {
 }
 
 fn resume(job: Job, path: Path) -> u8 {
+  claim run.calls.size <= 1 and is_exit_code(result)
+
+  // The attempts start from what was kept, and what they leave is kept in turn.
+  claim before run(_, streams) {
+    any kept.reopen(_, _) returned found { identical(streams, found.1) }
+  }
+
+  claim after run(_, _) returned _ { KeptFolder.close called }
+  claim before KeptFolder.close(_, streams) {
+    last run(_, left) returned _ and identical(streams, left)
+  }
+
   var (folder, streams) = tasks.uncanceled(forever, () => kept.reopen(path, job.limit)) catch e {
     log.say("resume of {path.display()} refused: {e.reason()}")
     return report.own_failure_code

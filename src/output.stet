@@ -24,7 +24,9 @@ pub fn forward(edit sent: Spool, piece: [u8]) {
 
   // Only what has gone out is saved, and after a failed write the spool never passes for whole.
   claim before io.File.write_at(_, _, bytes) { io.write_stdout(bytes) returned _ }
-  claim if io.write_stdout failed _ { not sent.is_whole }
+  claim if sent.is_whole {
+    io.printed() is some(printed) and sent.stream == earlier + printed and old sent.is_whole
+  }
 
   // What's accepted agrees with the forwarded stream, so two different outputs are never joined.
   claim if succeeds and scratch.reads_back() { sent.stream[start..sent.position] == piece }

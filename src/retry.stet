@@ -50,7 +50,7 @@ pub fn run(edit streams: Streams, command: exec.Command, max_attempts: Attempts)
   }
 
   // Over all the attempts, each byte of the forwarded stream is printed once.
-  claim if succeeds and result is not :output_failed(_) {
+  claim if fails or result is not :output_failed(_) or streams.sent.is_whole {
     io.printed() is some(printed) and streams.forwarded() == (old streams).forwarded() + printed
   }
 

@@ -15,6 +15,12 @@ pub type Spool {
   claim @position <= @size and @size == @stream.size
   claim @is_whole or @position == @size
   claim if @is_whole { @file.contents == @stream }
+  claim @stream.starts_with(@file.contents)
+  claim every method {
+    if old @file.is_kept {
+      @file.is_kept and @file.contents.starts_with(old @file.contents)
+    }
+  }
 
 pub fn Spool.create(folder: Path) -> Spool {
   claim if succeeds { result.size == 0 and result.is_whole }
