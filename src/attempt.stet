@@ -99,6 +99,9 @@ pub fn Streams.attempt(edit self, command: exec.Command) -> Report {
 
   claim if succeeds and result.outcome is not :ended(:exited(0)) { filter.has_been_killed() }
 
+  // An input that has ended is only replayed.
+  claim if old @feeder.input.has_ended { @feeder.input.has_ended and Stdin.read never called }
+
   // There's one filter, and nothing else uses its pipes.
   claim Filter.start.calls.size <= 1
   claim never uses Filter.write except [Feeder.feed]
@@ -211,6 +214,7 @@ fn Feeder.rewind(edit self) {
 fn Feeder.run(edit self, running: Filter) {
   proved require @input.spool.position == 0
   claim if has_input_failed() { @error is not none } else { @error == old @error }
+  claim if old @input.has_ended { @input.has_ended and Stdin.read never called }
 
   // A slow reader may keep the relay going long after a crash, and input can wait until then.
   tasks.cancel_when(() => @feed(running), () => { _ = running.wait_for_crash() }) catch e {
@@ -237,6 +241,7 @@ fn Feeder.feed(edit self, running: Filter) {
 
   claim before Filter.close_input(_) { last Input.next returned none }
   claim every Input.next(_) failed e { fails InputError(passed) and passed == e }
+  claim if old @input.has_ended { @input.has_ended and Stdin.read never called }
 
   // Together the pieces are the start of the stream, and all of it unless feeding is cut short.
   claim if scratch.reads_back() { @input.spool.stream.starts_with(input.given_so_far()) }

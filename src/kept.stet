@@ -55,6 +55,14 @@ spec fn are_kept(streams: Streams) -> Bool {
 pub fn create(path: Path) -> (KeptFolder, Streams) {
   claim if succeeds { result.1.forwarded().is_empty() and are_kept(result.1) }
   claim before io.remove_tree(_, _) { file_details.make_folder returned _ }
+  claim never uses files except [
+    file_details.make_folder,
+    io.Folder.open_to_edit,
+    io.Folder.create_new,
+    io.File.lock,
+    io.remove_tree,
+    write_state,
+  ]
 
   file_details.make_folder(path, 0o700, durable: false)
   furnish(path) catch e {

@@ -114,6 +114,7 @@ fn run(job: Job, edit streams: Streams) -> u8 {
   claim if result == 0 { retry.run returned :ended(:exited(0)) }
   claim if last retry.run returned :mismatch(_) { result == 123 }
   claim if result == 0 { has_printed_a_success((old streams).forwarded()) }
+  claim if (old streams).input().has_ended { Stdin.read never called }
 
   // However it ends, a spool that's still whole has gained exactly what was printed.
   claim if streams.sent.is_whole {
@@ -145,6 +146,7 @@ fn run_and_keep(job: Job, path: Path) -> u8 {
 
   // Only a success removes the folder, and every other run closes it once nothing more can go out.
   claim before KeptFolder.remove(_) { last run returned 0 }
+  claim if result != 0 { KeptFolder.remove never called }
   claim before tasks.Exit.quit(code) { code == 0 and last run returned 0 }
   claim after run(_, _) returned _ { KeptFolder.close called }
   claim before KeptFolder.close(_, streams) {
@@ -171,6 +173,7 @@ fn run_and_keep(job: Job, path: Path) -> u8 {
 
 fn resume(job: Job, path: Path) -> u8 {
   claim run.calls.size <= 1 and is_exit_code(result)
+  claim Stdin.read never called
 
   // The attempts start from what was kept, and what they leave is kept in turn.
   claim before run(_, streams) {

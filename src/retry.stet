@@ -28,6 +28,10 @@ pub fn run(edit streams: Streams, command: exec.Command, max_attempts: Attempts)
 
   // Every attempt has the same spools.
   claim never uses Spool.create
+  claim never uses Spool.keep
+
+  // An input that has ended is only replayed.
+  claim if (old streams).input().has_ended { Stdin.read never called }
 
   // Nothing runs after a success, a mismatch or a failure of our own.
   claim before Streams.attempt(_, _) {
@@ -62,6 +66,10 @@ pub fn run(edit streams: Streams, command: exec.Command, max_attempts: Attempts)
   var number = 1
   loop {
     invariant number <= max_attempts and Streams.attempt.calls.size == number - 1
+    invariant if (old streams).input().has_ended {
+      streams.input().has_ended and Stdin.read never called
+    }
+
     invariant io.printed() is some(printed)
       and streams.forwarded() == (old streams).forwarded() + printed
 
