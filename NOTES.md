@@ -68,9 +68,11 @@
 - A `--keep` run that fails saves the rest of the input once the filter is dead. It doesn't begin,
   or say so, once the input has ended or failed, the limit or the disk has refused a byte, or a
   stopping signal has come. The input is partial unless repipe has read its end.
-- `--resume DIR` is refused unless the last run there ended by saying `resumable`. So it's always
-  refused after SIGKILL, a panic or a power cut that came while a run was using DIR.
+- `--resume DIR` is always refused after SIGKILL, a panic or a power cut that came while a run was
+  using DIR, even if that run had forwarded nothing.
+- After a stopping signal, a run with DIR has 10 more minutes to sync it. A second Ctrl-C still ends
+  it at once.
 - Output is added to `DIR/output` once it has been written. A write that a signal interrupts counts
   as cut short, even if a stalled reader had taken none of it.
 - A kept file stops at the last piece that fitted the limit, so it may be up to 64 KiB short of it.
-- If DIR can't be synced, repipe says why, and it isn't resumable.
+- If DIR can't be synced, repipe says why, and calls it not resumable.

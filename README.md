@@ -28,15 +28,53 @@ wrote, and how many of those were new. If the filter is itself a pipeline, run i
 | `-n`, `--attempts N` | How many times to run the filter, at most. The default is 3. |
 | `-l`, `--spool-limit SIZE` | The most input and output to keep, together, as in `500M`. The default is `1G`, which is 2^30 bytes. Past it the stream goes on, but retries are refused. |
 | `-d`, `--spool-dir DIR` | Where to keep the spool. The default is `$TMPDIR`, or /tmp. Its files have no names, so they vanish when repipe ends. |
+| `--keep DIR` | Makes DIR for the spool, and leaves the stream there if the run fails. See below. |
+| `--resume DIR` | Goes on with the stream that was kept in DIR. Give only one of these last three options. |
 
 | Exit code | Meaning |
 |-|-|
-| 0 | An attempt succeeded, and exactly its output was forwarded. |
+| 0 | An attempt succeeded, and exactly its output was forwarded, counting what a resume's earlier runs forwarded. |
 | 123 | An attempt's output differed from what was forwarded, or it succeeded with less. The message has the offset, counted from 0. |
-| 125 | repipe itself failed: a wrong option, or an input, output, spool or /proc that it couldn't use. |
+| 125 | repipe itself failed: a wrong option, or an input, output, spool or /proc that it couldn't use. A refused resume gives this too. |
 | 126, 127 | The filter couldn't be run, or wasn't found. |
 | 141 | The consumer went away. |
 | the filter's | It crashed with no attempts left, or its retry was refused. A signal gives 128 plus its number. |
+
+## Keeping a failed run
+If the filter always dies at the same place, keep the stream, and go on once it's fixed:
+
+    producer | repipe --keep job convert > out
+    repipe --resume job fixed-convert >> out
+
+`--keep` makes DIR, which mustn't exist, for its owner alone. `DIR/input` has the bytes received,
+`DIR/output` the bytes forwarded, and `DIR/state` is repipe's own. A run that exits with 0 removes
+DIR and all that's in it. One that fails saves the rest of its input once the filter is dead, so it
+waits for the producer to finish. The limit, a full disk, a failed input or a stopping signal ends
+that. repipe then syncs DIR, and ends with:
+
+    repipe: kept job: input 6 bytes (whole), output 2 bytes: resumable
+
+The input is *whole* if every byte was saved, up to its end, and otherwise *partial*. DIR is
+*resumable* if its input is whole, `DIR/output` is exactly what was forwarded, and no write to
+standard output failed or was cut short. The default limit applies, so give a long stream a `-l`
+that has room for both its input and its output.
+
+`--resume` is like that run's next attempt, with the PROGRAM and options that you give now. The
+filter gets `DIR/input`, and standard input isn't read. Only what follows `DIR/output` is forwarded,
+and it's added there. DIR always stays, so a failed resume can be resumed in turn, and you remove it
+when you're done. It may be moved or copied between runs.
+
+A resume is refused, with 125 and nothing changed, if DIR isn't resumable, repipe didn't keep it,
+another run is using it, its files already pass the limit, or either one's size has changed. **Other
+edits to the files aren't noticed.** It's also refused if the last run there was cut off before it
+could sync, as by SIGKILL, a second Ctrl-C or a power cut.
+
+- A pipe ends in the same way whether its writer finished or died. So if the producer dies by
+  itself, or before repipe is signaled, what it had sent counts as whole.
+- Forwarded means written to standard output. repipe can't tell if the consumer then lost it, and a
+  copy of DIR doesn't know what a resume of the original has forwarded.
+- As with `--spool-dir`, a symbolic link in /tmp or `$TMPDIR` can't lead out of there to DIR. Give
+  the real path.
 
 ## The filter's processes
 When an attempt crashes or is stopped, every process that it started is killed, whatever its group
@@ -53,7 +91,8 @@ it runs the filter from a second copy of itself to keep them apart.
   again.
 - A process that repipe isn't permitted to kill, as under sudo, doesn't hang the run. But it may see
   its input end early, and run beside the next attempt. In case it keeps writing, only about 1 MiB
-  is read after a crash, which is the most that a pipe holds unless root enlarges it.- SIGUSR1, SIGALRM and the like aren't caught. After them, as after SIGKILL, nothing is promised of
+  is read after a crash, which is the most that a pipe holds unless root enlarges it.
+- SIGUSR1, SIGALRM and the like aren't caught. After them, as after SIGKILL, nothing is promised of
   the filter's children.
 - A success doesn't wait for a leftover reader, which may see its input end early. A filter must
   wait for its own work, as by `wait` or `setsid -w`.
@@ -75,9 +114,11 @@ The rules are numbered as in NOTES.md. What's said here of replayed or compared 
 the disk reads back what was written to it.
 
 - **The spool.** When an attempt starts, every byte of input and output so far has been written to
-  its place in a spool file, and repipe hasn't changed it since.
+  its place in a spool file, and repipe hasn't changed it since. A resume takes it that the kept
+  files are as the last run left them.
 - **Input (rule 1).** Each attempt is fed the same input, in order and with no gap, from its first
-  byte. Nothing else in repipe reads standard input or writes to the filter.
+  byte. Nothing else in repipe writes to the filter, or reads standard input, except that `--keep`
+  saves the rest.
 - **Output (rule 2).** Of each piece of output, exactly the part beyond what was already forwarded
   is written, and only if the part before it repeats what was forwarded. Nothing else in repipe
   writes to standard output, apart from `--help`.
@@ -92,25 +133,38 @@ the disk reads back what was written to it.
 - **A failed input.** No attempt starts after it, and it never hides a success or a mismatch. All
   the output that's counted as forwarded was written, unless standard output failed too.
 - **The limit (rule 4).** No more is saved than the limit allows. A byte only goes unsaved once the
-  limit or the disk has refused one. That fails no read or write of the stream, and no attempt
-  starts after it.
+  limit or the disk has refused one, or a write to standard output has failed. Such a refusal fails
+  no read or write of the stream, and no attempt starts after it.
 - **Success (rule 5).** A run only exits with 0 if its last attempt did, that attempt's output was
-  read to its end, and what the whole run printed is exactly that output.
+  read to its end, and what the whole run printed is exactly that output. For a resume, it's exactly
+  the part of that output which follows `DIR/output`.
 - **Stopping (rule 6).** repipe only closes the filter's input once the real input has ended and all
   of it has been fed, or the filter has succeeded, or its group has been sent SIGKILL and repipe has
   been through its other processes to kill them. Both also come before any retry. That this finds
   and kills them all is only tested.
+- **Keeping (rules 10 and 11).** However the attempts end, repipe only records `DIR/output` as exact
+  if it has gained just what this run printed. It only records the input as whole if it has read the
+  end and saved every byte, and the saving of the rest never reads on after a failed read. Both
+  files are synced before either is recorded.
+- **Resuming (rules 10 and 11).** A resume only starts a filter if it has locked DIR's state, which
+  records a whole input and an exact output at the files' present sizes, and has synced a mark that
+  DIR is in use. It never reads standard input.
+- **Kept files (rule 12).** What has been saved in each is the start of its stream, and only grows.
+  The stream's DIR is only removed by a `--keep` run whose last attempt succeeded.
 
 ### Where the proofs stop
 - They're about the calls that repipe makes. That pipes deliver their bytes, and that SIGKILL kills,
   is up to the system.
 - They're about the repipe that runs the filter. If that's a second copy, passing on its arguments,
   signals and exit code is only tested.
+- Each is about one run. That the next run reads back the state that was recorded, that the lock
+  keeps it out meanwhile, and so that rule 10 holds over a series of runs, is only tested.
 - They don't say that a run makes progress, or ends.
 - A write to standard output that fails or is interrupted may have written part of its piece.
 - They leave out what a signal or a panic does. Either replaces the exit code, and the filter's
   input closes whenever repipe ends.
-- They take the limit and N as given. Reading those from the command line is only tested.
+- They take the limit and N as given. Reading those from the command line is only tested, and so is
+  counting a resume's kept bytes toward the limit.
 
 Arithmetic and indexes that the compiler can't prove safe are checked at run time, and so are two
 assumptions about the child process in src/filter.stet. A failed check ends repipe with 101.
@@ -120,6 +174,10 @@ assumptions about the child process in src/filter.stet. A failed check ends repi
   simple model. They vary the input and when it arrives, how much of it the filter reads, the number
   of attempts, the limit, and how each attempt ends, including by a signal. Other runs have
   simulated faults.
+- **A kept run and its resumes.** Generated series are compared with a model, which covers the last
+  line, the limit and that a resume isn't refused without reason. A simulation tries kills, power
+  cuts and disk faults in each run of a series. Saving the rest, each refusal, resumes at the same
+  time, and signals that come while a run streams, saves or removes DIR have their own tests.
 - **The count of bytes read.** A simulated filter takes all that it's offered, so only the scripts
   in test/ check that unread bytes are left out.
 - **Finishing after a failed input.** That the filter gets to convert what had arrived is tried with
@@ -133,5 +191,5 @@ assumptions about the child process in src/filter.stet. A failed check ends repi
 - **No deadlock (rule 7).** The scripts try slow readers, silent writers, filters that close their
   input, leftover processes, a spool that can't be written and a spool of 1 GiB.
 - **Memory (rule 7).** test/memory.sh fails if repipe's peak passes 16 MiB while it replays 100 MiB,
-  streams 1 GiB, gets its input a byte at a time, or waits for a stalled reader or filter. It takes
-  about 3 MiB.
+  streams 1 GiB, gets its input a byte at a time, waits for a stalled reader or filter, or saves and
+  resumes 100 MiB. It takes about 3 MiB.
