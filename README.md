@@ -150,7 +150,7 @@ the disk reads back what was written to it.
   records a whole input and an exact output at the files' present sizes, and has synced a mark that
   DIR is in use. It never reads standard input.
 - **Kept files (rule 12).** What has been saved in each is the start of its stream, and only grows.
-  The stream's DIR is only removed by a `--keep` run whose last attempt succeeded.
+  Once it's set up, DIR is only removed by a `--keep` run whose last attempt succeeded.
 
 ### Where the proofs stop
 - They're about the calls that repipe makes. That pipes deliver their bytes, and that SIGKILL kills,
