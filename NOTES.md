@@ -1,9 +1,10 @@
 # Notes
 
 ## Open questions
-- **Should a resume that passes the limit be repeatable?** It streams on and may exit with 0, but
-  `DIR/output` then lacks some of what was forwarded. Repeating it would forward that again, against
-  rule 10, so it's refused, although the ticket says that repeating a success exits with 0.
+- **What should `--lines` do with a line of over 1 MiB if the disk won't hold it?** It can't stay in
+  memory (rule 7), and a full disk doesn't interrupt the stream (rule 4). So repipe warns, and forwards
+  what it has of that line, although the ticket makes no such exception to rule 13. The other choice
+  is to end the run with 125, which would lose a stream that might have gone through.
 
 ## Rules that must always hold
 1. Every attempt gets the same input bytes in the same order, from the first byte.
@@ -25,6 +26,10 @@
 11. A resume never runs a filter on partial input.
 12. Each kept file is always the start of its stream, with no gap. repipe never changes or removes a
     saved byte, except when a `--keep` run exits with 0.
+13. With `--lines`, a run that fails has forwarded nothing, or ends what it forwarded with a newline,
+    unless a write to standard output failed or was cut short, or the disk failed to hold a line of
+    over 1 MiB and give it back.
+14. If the first attempt succeeds, the output is the same with `--lines` as without it.
 
 ## Other rules
 - The spool limit counts input and output together.
@@ -75,4 +80,12 @@
 - Output is added to `DIR/output` once it has been written. A write that a signal interrupts counts
   as cut short, even if a stalled reader had taken none of it.
 - A kept file stops at the last piece that fitted the limit, so it may be up to 64 KiB short of it.
+  With `--lines`, a piece of output also has up to 1 MiB that was held back.
+- A resume that passes the limit streams on and may exit with 0, but it can't be repeated.
 - If DIR can't be synced, repipe says why, and calls it not resumable.
+- `--lines` only holds back new bytes. Those that repeat forwarded ones are compared as they come, so
+  a difference in an unfinished line is a mismatch, even if the attempt then crashes.
+- A line that's held back only counts toward the limit once it's forwarded.
+- A line of over 1 MiB goes out in several writes. A signal among them cuts it short.
+- With `--lines`, a signal that comes once an attempt has succeeded and its last line has begun to go
+  out doesn't change the exit code, unless it cuts that write short.
