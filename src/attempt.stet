@@ -6,6 +6,7 @@ import system
 import tasks
 import ./filter { Ending, Filter, PipeError }
 import ./input { Input, InputError }
+import ./lines { Gate }
 import ./outage { Outage, OutageState }
 import ./output { Mismatch, OutputError }
 import ./scratch
@@ -58,7 +59,7 @@ spec fn has_input_failed() -> Bool {
 }
 
 // Fails only if the filter can't be started.
-pub fn Streams.attempt(edit self, command: exec.Command) -> Report {
+pub fn Streams.attempt(edit self, command: exec.Command, by_lines: Bool = false) -> Report {
   proved require @can_replay()
 
   // A filter only starts once both the input and the output are back at their first byte.
@@ -111,11 +112,12 @@ pub fn Streams.attempt(edit self, command: exec.Command) -> Report {
   @sent.rewind()
   already_sent = @sent.size
 
+  var gate = Gate.new(by_lines)
   running = Filter.start(command)
   relayed = with Outage = OutageState.new() {
     tasks.cancel_when_with(
       edit @feeder,
-      () => relay(running, edit @sent),
+      () => relay(running, edit gate, edit @sent),
       (edit feeder) => feeder.run(running),
     )
   }
@@ -129,20 +131,24 @@ pub fn Streams.attempt(edit self, command: exec.Command) -> Report {
   Report {
     outcome,
     bytes_read: @feeder.bytes_fed - unread,
-    bytes_written: if outcome is :mismatch(:differs(offset)) { offset } else { @sent.position },
+    bytes_written: match outcome {
+      :mismatch(:differs(offset)) => offset
+      :output_failed(:unreadable_spool(_)) => @sent.position
+      else => gate.bytes_taken
+    },
     bytes_new: @sent.size - already_sent,
   }
 }
 
 // Forwards the filter's output, and then waits for it to end.
-fn relay(running: Filter, edit sent: Spool) -> Outcome {
+fn relay(running: Filter, edit gate: Gate, edit sent: Spool) -> Outcome {
   proved require sent.position == 0
   claim result is not :input_failed(_)
 
   // Each piece that's read is handed on once, before the next is read.
-  claim before output.forward(_, bytes) { last Filter.read returned some(piece) and bytes == piece }
-  claim before output.forward(_, _) { Filter.read.calls.size == output.forward.calls.size + 1 }
-  claim before Filter.read(_, _) { Filter.read.calls.size == output.forward.calls.size }
+  claim before Gate.pass(_, _, bytes) { last Filter.read returned some(piece) and bytes == piece }
+  claim before Gate.pass(_, _, _) { Filter.read.calls.size == Gate.pass.calls.size + 1 }
+  claim before Filter.read(_, _) { Filter.read.calls.size == Gate.pass.calls.size }
 
   // Only a crash cuts the output short, and a crash is only reported once the kill has worked.
   claim before Filter.read(_, counted) { counted <= 0 or filter.has_crashed() }
@@ -185,10 +191,15 @@ fn relay(running: Filter, edit sent: Spool) -> Outcome {
 
       // A write that began now would count as cut short, and a kept run couldn't be resumed.
       if tasks.is_canceled() { fail PipeError.canceled }
-      output.forward(edit sent, piece)
+      gate.pass(edit sent, piece)
     }
 
     ending = outage.limit_wait(() => running.wait()) else fail PipeError.canceled
+    if ending == :exited(0) and gate.is_holding() {
+      if tasks.is_canceled() { fail PipeError.canceled }
+      gate.release(edit sent, [])
+    }
+
     if ending == :exited(0) { output.check_complete(sent) } else { running.kill() }
     Outcome.ended(ending)
   } catch e {

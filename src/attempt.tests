@@ -177,3 +177,20 @@ test "a crash whose processes can't be listed isn't one to retry" {
   expect streams.play([], code: 1).outcome == :kill_failed(:invalid)
   expect Exec.signals.has(:kill)
 }
+
+test "half a line is dropped after a failed input, unless the filter succeeds" {
+  Stdin.read.answer_next(:failed(:other))
+  (pause, out) = each((1s, "a\nb"), (1h, "a\n"))
+  Exec.register("convert", Script { steps: [:stdout("a\nb"), :sleep(pause)] })
+  var streams = Streams.create(".")
+  report = streams.attempt(exec.any_program("convert"), by_lines: true)
+  expect Stdout.out == out.bytes and report.bytes_written == 3 and report.bytes_new == out.size
+}
+
+test "an attempt whose last line can't be written is no success" {
+  Stdout.write_unbuffered.answer_next(:failed(:full))
+  Exec.register("convert", Script { steps: [:stdout("a")] })
+  var streams = Streams.create(".")
+  report = streams.attempt(exec.any_program("convert"), by_lines: true)
+  expect report.outcome is :output_failed(:lost(_)) and not streams.can_replay()
+}

@@ -53,6 +53,7 @@ data Options {
   spool_dir: cli.File?,  // where to keep the spool (default: $TMPDIR or /tmp)
   keep: cli.File?,       // make DIR, and leave the whole stream there if the run fails
   resume: cli.File?,     // go on with the stream that was kept in DIR
+  lines: Bool,           // forward whole lines, and drop a failed attempt's unfinished one
   program: cli.Setting,
   arguments: cli.Rest,
 }
@@ -65,6 +66,7 @@ Options is cli.Cli {
   spool_dir as "-d --spool-dir DIR"
   keep as "--keep DIR"
   resume as "--resume DIR"
+  lines as "--lines"
   program as "PROGRAM"
   arguments as "ARG"
 }
@@ -92,13 +94,19 @@ const shutdown_time = filter.grace + 5s
 // A kept folder is synced after that, which can take minutes on a slow disk.
 const sync_time = 10m
 
-// The filter, how often to try it, and how much may be spooled for it.
-data Job { command: exec.Command, program: Text, attempts: retry.Attempts, limit: Size }
+// The filter, how often to try it, how much may be spooled for it, and how its output goes on.
+data Job {
+  command: exec.Command,
+  program: Text,
+  attempts: retry.Attempts,
+  limit: Size,
+  by_lines: Bool,
+}
 
 // Whether the last attempt succeeded, and what has been printed after `earlier` is exactly the rest
 // of the stream that it left. `Streams.attempt` claims that this stream is that attempt's output.
 spec fn has_printed_a_success(earlier: [u8]) -> Bool {
-  last Streams.attempt(streams, _) returned latest
+  last Streams.attempt(streams, _, _) returned latest
     and latest.outcome is :ended(:exited(0))
     and io.printed() is some(printed)
     and earlier + printed == streams.forwarded()
@@ -121,7 +129,7 @@ fn run(job: Job, edit streams: Streams) -> u8 {
     io.printed() is some(printed) and streams.forwarded() == (old streams).forwarded() + printed
   }
 
-  outcome = retry.run(edit streams, job.command, job.attempts) catch e {
+  outcome = retry.run(edit streams, job.command, job.attempts, job.by_lines) catch e {
     return report.start_failure(job.program, e)
   }
 
@@ -233,6 +241,7 @@ fn main() -> u8 {
     program: options.program.text(),
     attempts: options.attempts,
     limit: options.spool_limit.bytes,
+    by_lines: options.lines,
   }
 
   is_kept = options.keep is not none or options.resume is not none

@@ -17,11 +17,16 @@ fn is_crash(outcome: Outcome) -> Bool { outcome is :ended(ending) and ending != 
 fn is_interrupted() -> Bool { tasks.is_canceled() }
 
 // Returns the last attempt's outcome. Fails if the filter can't be started.
-pub fn run(edit streams: Streams, command: exec.Command, max_attempts: Attempts) -> Outcome {
+pub fn run(
+  edit streams: Streams,
+  command: exec.Command,
+  max_attempts: Attempts,
+  by_lines: Bool,
+) -> Outcome {
   proved require streams.can_replay()
   claim Streams.attempt.calls.size <= max_attempts
   claim if succeeds {
-    last Streams.attempt(left, _) returned latest
+    last Streams.attempt(left, _, _) returned latest
       and result == latest.outcome
       and streams.forwarded() == left.forwarded()
   }
@@ -34,8 +39,8 @@ pub fn run(edit streams: Streams, command: exec.Command, max_attempts: Attempts)
   claim if (old streams).input().has_ended { Stdin.read never called }
 
   // Nothing runs after a success, a mismatch or a failure of our own.
-  claim before Streams.attempt(_, _) {
-    every Streams.attempt(_, _) returned earlier {
+  claim before Streams.attempt(_, _, _) {
+    every Streams.attempt(_, _, _) returned earlier {
       earlier.outcome is :ended(:killed(_))
         or earlier.outcome is :ended(:exited(code)) and code != 0
     }
@@ -73,7 +78,7 @@ pub fn run(edit streams: Streams, command: exec.Command, max_attempts: Attempts)
     invariant io.printed() is some(printed)
       and streams.forwarded() == (old streams).forwarded() + printed
 
-    latest = streams.attempt(command)
+    latest = streams.attempt(command, by_lines)
     log.say(report.attempt_line(number, latest))
     if not is_crash(latest.outcome) or is_interrupted() { return latest.outcome }
     if number >= max_attempts {

@@ -1,0 +1,47 @@
+#!/bin/bash
+# --lines, with real filters that die in the middle of a line.
+set -eu
+. "$(dirname "$0")/helpers.sh"
+
+# Takes an exit code, and the output as a format for printf.
+expect_run() {
+  expect_code "$1"
+  printf "$2" | cmp -s - out || fail "expected the output '$2', but got: $(od -c out)"
+  rm -rf once
+}
+
+printf 'ab\ncd\nef\n' | repipe --lines -n 1 sh -c 'head -c 5; exit 7' > out
+expect_run 7 'ab\n'
+expect_line "attempt 1: read 5 bytes, wrote 5 (3 new): exited with 7"
+
+printf 'ab\ncd\nef\n' | repipe --lines sh -c 'head -c 5; mkdir once 2>&- && exit 1; exit 0' > out
+expect_run 0 'ab\ncd'
+expect_line "attempt 2: read 5 bytes, wrote 5 (2 new): succeeded"
+
+# Half a line only has to be repeated if it was forwarded.
+garbles='if mkdir once 2>&-; then printf "a\nXX"; kill -9 $$; fi; cat'
+printf 'a\nb\n' | repipe --lines sh -c "$garbles" > out
+expect_run 0 'a\nb\n'
+expect_line "attempt 1: read 0 bytes, wrote 4 (2 new): killed by SIGKILL"
+
+printf 'a\nb\n' | repipe sh -c "$garbles" > out
+expect_run 123 'a\nXX'
+grep -q "mismatch at output offset 2" err
+
+# An empty line is a line, and a carriage return doesn't end one.
+printf 'a\n\nb\r' | repipe --lines -n 2 sh -c 'cat; exit 3' > out
+expect_run 3 'a\n\n'
+
+printf 'a\nB\nc\n' \
+  | repipe --lines sh -c 'if mkdir once 2>&-; then printf "a\nb\nc"; exit 1; fi; cat' > out
+expect_run 123 'a\nb\n'
+grep -q "mismatch at output offset 2" err
+
+# A fixed filter may skip the record that the old one died on.
+printf '1,ok\n2,bad\n3,ok\n' | repipe --lines --keep job -n 1 sh -c 'printf "1,ok\n2,"; exit 7' > out
+expect_run 7 '1,ok\n'
+expect_line "kept job: input 16 bytes (whole), output 5 bytes: resumable"
+repipe --resume job grep -v bad < /dev/null > out
+expect_run 0 '3,ok\n'
+expect_line "kept job: input 16 bytes (whole), output 10 bytes: resumable"
+rm -r job
