@@ -59,7 +59,7 @@ spec fn has_input_failed() -> Bool {
 }
 
 // Fails only if the filter can't be started.
-pub fn Streams.attempt(edit self, command: exec.Command, by_lines: Bool = false) -> Report {
+pub fn Streams.attempt(edit self, command: exec.Command, mode: lines.Mode = :at_once) -> Report {
   proved require @can_replay()
 
   // A filter only starts once both the input and the output are back at their first byte.
@@ -112,7 +112,7 @@ pub fn Streams.attempt(edit self, command: exec.Command, by_lines: Bool = false)
   @sent.rewind()
   already_sent = @sent.size
 
-  var gate = Gate.new(by_lines)
+  var gate = Gate.new(mode)
   running = Filter.start(command)
   relayed = with Outage = OutageState.new() {
     tasks.cancel_when_with(

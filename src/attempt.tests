@@ -183,7 +183,7 @@ test "half a line is dropped after a failed input, unless the filter succeeds" {
   (pause, out) = each((1s, "a\nb"), (1h, "a\n"))
   Exec.register("convert", Script { steps: [:stdout("a\nb"), :sleep(pause)] })
   var streams = Streams.create(".")
-  report = streams.attempt(exec.any_program("convert"), by_lines: true)
+  report = streams.attempt(exec.any_program("convert"), :by_lines("."))
   expect Stdout.out == out.bytes and report.bytes_written == 3 and report.bytes_new == out.size
 }
 
@@ -191,6 +191,6 @@ test "an attempt whose last line can't be written is no success" {
   Stdout.write_unbuffered.answer_next(:failed(:full))
   Exec.register("convert", Script { steps: [:stdout("a")] })
   var streams = Streams.create(".")
-  report = streams.attempt(exec.any_program("convert"), by_lines: true)
+  report = streams.attempt(exec.any_program("convert"), :by_lines("."))
   expect report.outcome is :output_failed(:lost(_)) and not streams.can_replay()
 }

@@ -12,6 +12,7 @@ import ./filter
 import ./fresh
 import ./input { Input }
 import ./kept { KeptFolder }
+import ./lines { Mode }
 import ./log
 import ./orphans
 import ./output
@@ -95,13 +96,7 @@ const shutdown_time = filter.grace + 5s
 const sync_time = 10m
 
 // The filter, how often to try it, how much may be spooled for it, and how its output goes on.
-data Job {
-  command: exec.Command,
-  program: Text,
-  attempts: retry.Attempts,
-  limit: Size,
-  by_lines: Bool,
-}
+data Job { command: exec.Command, program: Text, attempts: retry.Attempts, limit: Size, mode: Mode }
 
 // Whether the last attempt succeeded, and what has been printed after `earlier` is exactly the rest
 // of the stream that it left. `Streams.attempt` claims that this stream is that attempt's output.
@@ -129,7 +124,7 @@ fn run(job: Job, edit streams: Streams) -> u8 {
     io.printed() is some(printed) and streams.forwarded() == (old streams).forwarded() + printed
   }
 
-  outcome = retry.run(edit streams, job.command, job.attempts, job.by_lines) catch e {
+  outcome = retry.run(edit streams, job.command, job.attempts, job.mode) catch e {
     return report.start_failure(job.program, e)
   }
 
@@ -235,13 +230,14 @@ fn main() -> u8 {
 
   if needs_copy { return orphans.reap_during(() => fresh.run(stop_signals)) }
 
+  folder = (options.keep else options.resume else options.spool_dir)?.path() else io.temp_folder()
   command = exec.any_program(options.program.setting(), options.arguments.texts())
   job = Job {
     command,
     program: options.program.text(),
     attempts: options.attempts,
     limit: options.spool_limit.bytes,
-    by_lines: options.lines,
+    mode: if options.lines { :by_lines(folder) } else { :at_once },
   }
 
   is_kept = options.keep is not none or options.resume is not none
@@ -249,9 +245,9 @@ fn main() -> u8 {
 
   (exit_code, received) = sockets.until_signal(stop_signals, time_to_stop, () => {
     orphans.reap_during(() => {
-      if options.keep is some(folder) { return run_and_keep(job, folder.path()) }
-      if options.resume is some(folder) { return resume(job, folder.path()) }
-      run_unnamed(job, options.spool_dir?.path() else io.temp_folder())
+      if options.keep is not none { return run_and_keep(job, folder) }
+      if options.resume is not none { return resume(job, folder) }
+      run_unnamed(job, folder)
     })
   })
 

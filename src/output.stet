@@ -6,7 +6,7 @@ import ./spool { Spool }
 // Each offset counts from 0, in the output as a whole.
 pub type Mismatch = differs(offset: Int) | ends_early(offset: Int)
 
-pub type OutputError = unreadable_spool(io.Error) | lost(io.Error)
+pub type OutputError = unreadable_spool(io.Error) | unreadable_line(io.Error) | lost(io.Error)
 
 // Takes an attempt's next piece of output. The part that repeats forwarded bytes is compared with
 // them, and the rest is forwarded.

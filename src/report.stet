@@ -28,6 +28,7 @@ fn describe(outcome: Outcome) -> Text {
     :input_failed(:unreadable(reason)) => "can't read standard input: {reason}"
     :input_failed(:unreadable_spool(e)) | :output_failed(:unreadable_spool(e)) =>
       "can't read the spool: {e.reason}"
+    :output_failed(:unreadable_line(e)) => "can't read the line that was held back: {e.reason}"
     :input_failed(:canceled) | :pipe_failed(:canceled) => "interrupted"
     :output_failed(:lost(io.Error { reason: :canceled, .. })) => "interrupted"
     :output_failed(:lost(io.Error { reason: :closed, .. })) => "the reader went away"

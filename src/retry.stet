@@ -4,6 +4,7 @@ import io
 import tasks
 import ./attempt { Outcome, Streams }
 import ./descriptors
+import ./lines
 import ./log
 import ./report
 import ./spool { Spool }
@@ -21,7 +22,7 @@ pub fn run(
   edit streams: Streams,
   command: exec.Command,
   max_attempts: Attempts,
-  by_lines: Bool,
+  mode: lines.Mode,
 ) -> Outcome {
   proved require streams.can_replay()
   claim Streams.attempt.calls.size <= max_attempts
@@ -78,7 +79,7 @@ pub fn run(
     invariant io.printed() is some(printed)
       and streams.forwarded() == (old streams).forwarded() + printed
 
-    latest = streams.attempt(command, by_lines)
+    latest = streams.attempt(command, mode)
     log.say(report.attempt_line(number, latest))
     if not is_crash(latest.outcome) or is_interrupted() { return latest.outcome }
     if number >= max_attempts {

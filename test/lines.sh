@@ -45,3 +45,31 @@ repipe --resume job grep -v bad < /dev/null > out
 expect_run 0 '3,ok\n'
 expect_line "kept job: input 16 bytes (whole), output 10 bytes: resumable"
 rm -r job
+
+# Lines that are too long for memory wait in the spool's folder, and leave nothing there.
+for size in 3000000 1048575 1048576 1048577 5 2500000; do
+  head -c $size /dev/urandom | tr '\n' x
+  echo
+done > whole
+{ cat whole; head -c 4000000 /dev/zero; } > in
+export TMPDIR=$PWD/missing
+
+repipe --lines --keep job sh -c 'head -c 2900000; exit 7' < in > out
+expect_run 7 ''
+repipe --lines --resume job sh -c 'cat; exit 7' > out
+cmp out whole
+cmp job/output whole
+[ "$(ls -A job | xargs)" = "input output state" ]
+repipe --lines --resume job cat >> out
+expect_code 0
+cmp out in
+
+# A dropped line doesn't use up the limit, so it doesn't cost the retry.
+repipe --lines -d . -l 10 sh -c 'mkdir once 2>&- && head -c 2900000 in && exit 1; echo a' \
+  < /dev/null > out
+expect_run 0 'a\n'
+
+# A disk that won't hold a long line doesn't end the stream.
+(ulimit -f 100; repipe --lines -d . cat < in) | cmp - in
+expect_code 0
+[ "$(grep -c "can't hold back a long line (.*): forwarding it unfinished" err)" = 1 ]

@@ -1,0 +1,64 @@
+import clock { FakeRandom }
+import io
+import system { FakeDisk, FakeStdout }
+import unix { FakeStderr }
+import ./budget { Allowance, Budget }
+
+with Fs, Disk, FileInfo, FileControl = FakeDisk.new(),
+  Random = FakeRandom.new(),
+  Stderr = FakeStderr.new(),
+  Budget = Allowance.new(100),
+  Stdout, Console = FakeStdout.new()
+
+table Letter | byte: u8 {
+  a          | 'a'
+  b          | 'b'
+  newline    | '\n'
+}
+
+type Few = Int where 0 <= it <= 5
+
+test "wherever a line is held, it goes out as soon as it's complete" (
+  pieces: List<List<Letter>>,
+  max_in_memory: Few,
+) {
+  var sent = Spool.create("."), gate = Gate.new(:by_lines("."), max_in_memory)
+  var complete = List<u8>(), all = List<u8>()
+  for piece in pieces {
+    gate.pass(edit sent, piece.map(letter => letter.byte))
+    for letter in piece {
+      all.push(letter.byte)
+      if letter is :newline { complete = all }
+    }
+
+    expect Stdout.out == complete and gate.is_holding() == (complete != all)
+    expect gate.in_memory.size <= max_in_memory
+  }
+
+  gate.release(edit sent, [])
+  expect Stdout.out == all and gate.bytes_taken == all.size
+}
+
+test "a line on the disk has no name, and doesn't count toward the limit" {
+  var sent = Spool.create("."), gate = Gate.new(:by_lines("."), 2)
+  gate.pass(edit sent, "a".repeat(200))
+  expect Stdout.out.is_empty() and io.list_names(".").is_empty() and Budget.reserve(100)
+}
+
+test "a line that the disk refuses goes out unfinished, and later ones are held as usual" {
+  var sent = Spool.create("."), gate = Gate.new(:by_lines("."), 2)
+  gate.pass(edit sent, "abc")
+  Disk.write_at.answer_next(:failed(:full))
+  gate.pass(edit sent, "def")
+  expect Stdout.out == "abcdef".bytes
+  gate.pass(edit sent, "g\nhijk")
+  expect Stdout.out == "abcdefg\n".bytes
+}
+
+test "a line that can't be read back isn't skipped" {
+  var sent = Spool.create("."), gate = Gate.new(:by_lines("."), 2)
+  gate.pass(edit sent, "abc")
+  Disk.read_at.answer_next(:failed(:other))
+  expect gate.pass(edit sent, "d\n") fails OutputError.unreadable_line(_)
+  expect Stdout.out.is_empty()
+}
