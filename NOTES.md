@@ -86,6 +86,7 @@
 - `--lines` only holds back new bytes. Those that repeat forwarded ones are compared as they come, so
   a difference in an unfinished line is a mismatch, even if the attempt then crashes.
 - A line that's held back only counts toward the limit once it's forwarded.
-- A line of over 1 MiB goes out in several writes. A signal among them cuts it short.
+- A line of over 1 MiB goes out in several writes. After a signal, the rest of them get 5 seconds,
+  and then it counts as cut short.
 - With `--lines`, a signal that comes once an attempt has succeeded and its last line has begun to go
   out doesn't change the exit code, unless it cuts that write short.

@@ -6,6 +6,9 @@ import ./spool { Spool }
 
 const max_piece_bytes = 64 * 1024
 
+// How long a line that has begun to go out may go on after a signal, as `as_cleanup` allows.
+pub const time_to_finish = 5s
+
 // A line has no limit, so one that's too long for memory waits in a file in `folder`.
 pub type Mode = at_once | by_lines(folder: Path)
 
@@ -62,12 +65,19 @@ fn Gate.move_to_disk(edit self, folder: Path) {
 
 // Forwards what's held, followed by `ending`. A line that's all in memory takes a single write.
 pub fn Gate.release(edit self, edit sent: Spool, ending: [u8]) {
-  if @file is some(file) { forward_file(edit sent, file, @bytes_on_disk) }
+  @in_memory.extend(ending)
+  if @file is some(file) {
+    // A signal among these writes would leave half a line, so they get time to finish.
+    as_cleanup(() => {
+      forward_file(edit sent, file, @bytes_on_disk)
+      output.forward(edit sent, @in_memory)
+    })
+  } else {
+    output.forward(edit sent, @in_memory)
+  }
+
   @file = none
   @bytes_on_disk = 0
-
-  @in_memory.extend(ending)
-  output.forward(edit sent, @in_memory)
   @in_memory.clear()
 }
 

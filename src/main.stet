@@ -241,7 +241,8 @@ fn main() -> u8 {
   }
 
   is_kept = options.keep is not none or options.resume is not none
-  time_to_stop = if is_kept { shutdown_time + sync_time } else { shutdown_time }
+  var time_to_stop = if is_kept { shutdown_time + sync_time } else { shutdown_time }
+  if options.lines { time_to_stop += lines.time_to_finish }
 
   (exit_code, received) = sockets.until_signal(stop_signals, time_to_stop, () => {
     orphans.reap_during(() => {

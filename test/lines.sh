@@ -73,3 +73,30 @@ expect_run 0 'a\n'
 (ulimit -f 100; repipe --lines -d . cat < in) | cmp - in
 expect_code 0
 [ "$(grep -c "can't hold back a long line (.*): forwarding it unfinished" err)" = 1 ]
+
+# Waits for the program in the background, and saves its exit code.
+finish() {
+  local code=0
+  wait $! || code=$?
+  echo "$code" > code
+}
+
+# A signal that comes while a long line is going out lets it finish.
+mkfifo pipe
+"$PROGRAM" --lines -d . sh -c 'head -n 1 in; sleep 30' < /dev/null > pipe 2> err &
+{ head -c 1; kill -TERM $!; sleep 0.2; cat; } < pipe > out
+finish
+expect_code 143
+head -n 1 in | cmp - out
+
+# A reader that's too slow for that doesn't keep the run from stopping, and the write is cut short.
+"$PROGRAM" --lines --keep slow sh -c 'head -n 1 in; sleep 30' < /dev/null > pipe 2> err &
+{
+  head -c 1
+  kill -TERM $!
+  while [ "$(head -c 65536 | wc -c)" -gt 0 ]; do sleep 0.3; done
+} < pipe > out
+finish
+expect_code 143
+grep -q 'attempt 1: .*: interrupted$' err || fail "$(cat err)"
+grep -q 'kept slow: .*: not resumable$' err || fail "$(cat err)"
