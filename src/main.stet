@@ -98,6 +98,9 @@ const sync_time = 10m
 // The filter, how often to try it, how much may be spooled for it, and how its output goes on.
 data Job { command: exec.Command, program: Text, attempts: retry.Attempts, limit: Size, mode: Mode }
 
+// With --lines a success may leave no newline at the end, so a signal mustn't make it a failure.
+fn Job.is_success_final(self) -> Bool { @mode is :by_lines(_) }
+
 // Whether the last attempt succeeded, and what has been printed after `earlier` is exactly the rest
 // of the stream that it left. `Streams.attempt` claims that this stream is that attempt's output.
 spec fn has_printed_a_success(earlier: [u8]) -> Bool {
@@ -163,7 +166,7 @@ fn run_and_keep(job: Job, path: Path) -> u8 {
 
   with Budget = Allowance.new(job.limit) {
     exit_code = run(job, edit streams)
-    if exit_code == 0 and not tasks.is_canceled() {
+    if exit_code == 0 and (job.is_success_final() or not tasks.is_canceled()) {
       folder.remove()
       tasks.quit(0)  // With the folder gone, it's too late for a signal to change the exit code.
     }
@@ -252,6 +255,7 @@ fn main() -> u8 {
     })
   })
 
+  if exit_code == 0 and job.is_success_final() { return 0 }
   if received is some(signal) { Signals.exit_with_signal(signal) }
   exit_code
 }

@@ -819,3 +819,17 @@ test "--lines is in the help, and takes no value" with scenarios {
     expect run_command("--lines=2 convert").exit_code == 125 and Exec.calls.is_empty()
   })
 }
+
+test "with --lines, a signal doesn't fail a run whose unfinished last line has gone out"
+    with scenarios {
+  with_capitals(() => {
+    keep_a_crash()
+    Exec.register("convert", Script { steps: [:read_to_end, :stdout("AB")] })
+    scenarios.set_disk_fault(:slow(10s))
+    process = start_command("--resume job --lines convert")
+    while process.stdout() == "" { expect process.wait_for_exit(1s) is none }
+    process.signal(:term)
+    expect process.wait_for_exit(5m) == 0 and process.stdout() == "B"
+    expect process.stderr().ends_with("output 2 bytes: resumable\n")
+  })
+}

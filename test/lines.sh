@@ -100,3 +100,13 @@ finish
 expect_code 143
 grep -q 'attempt 1: .*: interrupted$' err || fail "$(cat err)"
 grep -q 'kept slow: .*: not resumable$' err || fail "$(cat err)"
+
+# Once a success's last line has gone out with no newline, it's too late for the run to fail.
+for spool in "-d ." "--keep late"; do
+  "$PROGRAM" --lines $spool head -c 2000000 in < /dev/null > pipe 2> err &
+  { head -c 1; kill -TERM $!; sleep 0.2; cat; } < pipe > out
+  finish
+  expect_code 0
+  head -c 2000000 in | cmp - out
+  [ ! -e late ]
+done
