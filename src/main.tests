@@ -182,6 +182,7 @@ test "a run of four attempts matches the model at each limit" with scenarios {
   plan = Plan {
     max_attempts: 4,
     limit: plans.Limit(each(0..=15)),
+    by_lines: each(false, true),
     attempts: [
       Attempt { arrives: [0, 1], wants: 1, pieces: [2], ending: :terminated },
       Attempt { arrives: [2], pieces: [1, 3], ending: :exits_1 },
@@ -666,7 +667,8 @@ test "any kept run and its resumes match the model" (series: plans.Series) with 
       Exec.register("convert{index}", script)
       (option, input) = if index == 0 { ("--keep", series.input) } else { ("--resume", [0]) }
       limit = run.limit.map(bytes => "-l {bytes}") else ""
-      result = run_command("{option} job -n 1 {limit} convert{index}", input: input)
+      by_lines = plans.lines_option(run.by_lines)
+      result = run_command("{option} job -n 1 {limit} {by_lines}convert{index}", input: input)
       kept = result.stderr.cut_text("repipe: kept job: ").1.map(rest => copy rest.trim_end())
       expect plans.Seen { exit_code: result.exit_code, stdout: result.stdout, kept }
         == expected[index]
@@ -831,5 +833,35 @@ test "with --lines, a signal doesn't fail a run whose unfinished last line has g
     process.signal(:term)
     expect process.wait_for_exit(5m) == 0 and process.stdout() == "B"
     expect process.stderr().ends_with("output 2 bytes: resumable\n")
+  })
+}
+
+test "whatever fails in a run or a resume with --lines, the outputs join up at newlines"
+    with scenarios {
+  scenarios.run(main, autostart: false, other_programs: kept_doubler, () => {
+    commands = ["--keep job -n 1 crash3", "--resume job -n 1 crash5", "--resume job fixed"]
+    expected = "aa\n\nbb\n\ncc"
+    unlucky = each(0..3)
+    var joined = ""
+    for index, command in commands {
+      result = if index == unlucky {
+        simulate(() => run_command("--lines {command}", input: "a\nb\nc"))
+      } else {
+        run_command("--lines {command}", input: "a\nb\nc")
+      }
+
+      joined.add(result.stdout)
+      expect expected.starts_with(joined) and result.exit_code != 123
+      if result.exit_code == 0 { expect joined == expected }
+
+      // Only a success of the filter lets out its last line, though repipe may be killed after it.
+      if joined != expected and not result.stderr.contains("can't write standard output") {
+        expect result.stdout == "" or result.stdout.ends_with("\n")
+      }
+
+      if index < unlucky or result.stderr.ends_with(": resumable\n") {
+        expect read_file("job/output") == joined
+      }
+    }
   })
 }

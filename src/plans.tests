@@ -7,11 +7,11 @@ import tasks
 import server/scenarios { CommandResult }
 
 // With no `max_attempts` or `limit`, that option is left out.
-pub data Plan { max_attempts: AttemptCount?, limit: Limit?, attempts: [Attempt; 4] }
+pub data Plan { max_attempts: AttemptCount?, limit: Limit?, by_lines: Bool, attempts: [Attempt; 4] }
 
 // One attempt. First more input arrives, and may end. The filter then reads as much as it `wants`,
-// or all that there is, and writes pieces of these sizes. Its output is the alphabet, with a
-// capital at each offset in `flaws`, so that attempts often agree for long enough to matter.
+// or all that there is, and writes pieces of these sizes. Its output is a few fixed lines, with
+// another byte at each offset in `flaws`, so that attempts often agree for long enough to matter.
 pub data Attempt {
   arrives: Input = [],
   ends_input: Bool = false,
@@ -42,16 +42,20 @@ pub const attempt_time = 1m
 pub fn Plan.arguments(self) -> Text {
   attempts = @max_attempts.map(count => "-n {count} ") else ""
   limit = @limit.map(bytes => "-l {bytes} ") else ""
-  "{attempts}{limit}convert"
+  "{attempts}{limit}{lines_option(@by_lines)}convert"
+}
+
+pub fn lines_option(by_lines: Bool) -> Str {
+  if by_lines { "--lines " } else { "" }
 }
 
 fn Attempt.output(self) -> Text {
   var text = ""
   for offset in 0..@pieces.sum() {
     letters = if @flaws.any(flaw => flaw == offset) {
-      "ABCDEFGHIJKLMNOPQRSTUVWX"
+      "ABC\nEFGHIJKLMNOPQRSTUVWX"
     } else {
-      "abcdefghijklmnopqrstuvwx"
+      "a\ncd\n\ng\rij\nlmnopqrs\nuvwx"
     }
 
     text.add(letters[offset..offset + 1])
@@ -113,7 +117,13 @@ pub fn Plan.expected(self) -> CommandResult {
 
     output = attempt.output()
     mismatch = find_mismatch(run.stdout, output, attempt.ending)
-    fresh = if mismatch is none { output[min(run.stdout.size, output.size)..] } else { "" }
+    passed = if @by_lines and attempt.ending is not :success {
+      whole_lines(output)
+    } else {
+      output[..]
+    }
+
+    fresh = if mismatch is none { passed[min(run.stdout.size, passed.size)..] } else { "" }
     run.stdout.add(fresh)
     all_fits = input.size + run.stdout.size <= limit
     if input_fits and not all_fits { say(edit run, warning) }
@@ -150,6 +160,12 @@ pub fn Plan.expected(self) -> CommandResult {
   run
 }
 
+fn whole_lines(output: Str) -> Str {
+  var end = output.size
+  while end > 0 and output[end - 1] != 10 { end -= 1 }
+  output[..end]
+}
+
 fn find_mismatch(sent: Str, output: Str, ending: Ending) -> (Int, Text)? {
   for offset in 0..min(sent.size, output.size) {
     if sent[offset] != output[offset] {
@@ -166,7 +182,7 @@ fn find_mismatch(sent: Str, output: Str, ending: Ending) -> (Int, Text)? {
 
 // A run with --keep and three with --resume, each of one attempt. Its filter reads all the input.
 pub data Series { input: Input, runs: [Run; 4] }
-pub data Run { limit: Limit?, size: Count, flaws: Flaws, crashes: Bool }
+pub data Run { limit: Limit?, size: Count, flaws: Flaws, crashes: Bool, by_lines: Bool }
 
 pub fn Run.output(self) -> Text {
   Attempt { pieces: [@size], flaws: @flaws, ending: :success }.output()
@@ -186,7 +202,8 @@ pub fn Series.expected(self) -> List<Seen> {
 
     output = run.output()
     mismatch = find_mismatch(sent, output, if run.crashes { :exits_1 } else { :success })
-    fresh = if mismatch is none { output[min(sent.size, output.size)..] } else { "" }
+    passed = if run.by_lines and run.crashes { whole_lines(output) } else { output[..] }
+    fresh = if mismatch is none { passed[min(sent.size, passed.size)..] } else { "" }
     sent.add(fresh)
     exit_code = if mismatch is not none { 123 } else if run.crashes { 1 } else { 0 }
     if index == 0 and exit_code == 0 {
@@ -196,6 +213,13 @@ pub fn Series.expected(self) -> List<Seen> {
 
     is_resumable = @input.size + sent.size <= limit
     if is_resumable { saved = sent.size }
+
+    // An unfinished last line is a piece of its own, so the lines before it may fit without it.
+    lines_size = whole_lines(output).size
+    if run.by_lines and mismatch is none and @input.size + lines_size <= limit {
+      saved = max(saved, lines_size)
+    }
+
     input = if @input.size <= limit { "{@input.size} bytes (whole)" } else { "0 bytes (partial)" }
     verdict = if is_resumable { "resumable" } else { "not resumable" }
     kept = "input {input}, output {saved} bytes: {verdict}"
