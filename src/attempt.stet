@@ -58,6 +58,12 @@ spec fn has_input_failed() -> Bool {
   any Feeder.feed(_, _) failed e { e is not :canceled }
 }
 
+// With --lines, only a success, a failed write or a line that can't be read back leaves a line
+// unfinished.
+pub spec fn may_end_in_a_line(outcome: Outcome) -> Bool {
+  outcome is :ended(:exited(0)) | :output_failed(:lost(_) | :unreadable_line(_))
+}
+
 // Fails only if the filter can't be started.
 pub fn Streams.attempt(edit self, command: exec.Command, mode: lines.Mode = :at_once) -> Report {
   proved require @can_replay()
@@ -84,13 +90,17 @@ pub fn Streams.attempt(edit self, command: exec.Command, mode: lines.Mode = :at_
 
   // What goes downstream only ever continues what went before, and all of it is written unless the
   // output fails.
-  claim if fails or result.outcome is not :output_failed(_) or @sent.is_whole {
+  claim if fails or result.outcome is not :output_failed(:lost(_)) or @sent.is_whole {
     io.printed() is some(printed) and @sent.stream == old @sent.stream + printed
   }
 
   // After a success, all that has gone downstream is exactly this attempt's output.
   claim if succeeds and result.outcome is :ended(:exited(0)) and scratch.reads_back() {
     @sent.stream == filter.output_so_far()
+  }
+
+  claim if lines.are_held_back(mode) and (fails or not may_end_in_a_line(result.outcome)) {
+    lines.adds_whole_lines(old @sent.stream, @sent.stream)
   }
 
   // The filter's input stays open until all of ours was fed, or it has succeeded or been killed.
@@ -142,7 +152,7 @@ pub fn Streams.attempt(edit self, command: exec.Command, mode: lines.Mode = :at_
 
 // Forwards the filter's output, and then waits for it to end.
 fn relay(running: Filter, edit gate: Gate, edit sent: Spool) -> Outcome {
-  proved require sent.position == 0
+  proved require sent.position == 0 and gate.held().is_empty()
   claim result is not :input_failed(_)
 
   // Each piece that's read is handed on once, before the next is read.
@@ -174,7 +184,7 @@ fn relay(running: Filter, edit gate: Gate, edit sent: Spool) -> Outcome {
 
   // The ending is the filter's own, and what's printed is what the stream has grown by.
   claim if result is :ended(ending) { last Filter.wait returned some(seen) and ending == seen }
-  claim if result is not :output_failed(_) or sent.is_whole {
+  claim if result is not :output_failed(:lost(_)) or sent.is_whole {
     io.printed() is some(printed) and sent.stream == old sent.stream + printed
   }
 
@@ -182,12 +192,36 @@ fn relay(running: Filter, edit gate: Gate, edit sent: Spool) -> Outcome {
     sent.stream == filter.output_so_far()
   }
 
+  claim if lines.are_held_back(gate.mode) and not may_end_in_a_line(result) {
+    lines.adds_whole_lines(old sent.stream, sent.stream)
+  }
+
+  // No complete line waits for more output, and a crash only drops the unfinished one.
+  claim if result is :ended(_) and scratch.reads_back() {
+    sent.stream[..sent.position] + gate.held() == filter.output_so_far()
+      and not gate.held().has('\n')
+  }
+
+  claim before Filter.read(_, _) {
+    every Gate.pass(left, _, _) returned _ { not left.held().has('\n') }
+  }
+
   {
     var late_bytes = 0
     while outage.limit_wait(() => running.read(edit late_bytes)) is some(piece) {
+      invariant output.forward never failed
       invariant if late_bytes > 0 { filter.has_crashed() }
       invariant io.printed() is some(printed) and sent.stream == old sent.stream + printed
-      invariant if scratch.reads_back() { sent.stream[..sent.position] == filter.output_so_far() }
+      invariant gate.follows(sent)
+        and not gate.held().has('\n')
+        and identical(gate.mode, old gate.mode)
+      invariant if scratch.reads_back() {
+        sent.stream[..sent.position] + gate.held() == filter.output_so_far()
+      }
+
+      invariant if lines.are_held_back(gate.mode) {
+        lines.adds_whole_lines(old sent.stream, sent.stream)
+      }
 
       // A write that began now would count as cut short, and a kept run couldn't be resumed.
       if tasks.is_canceled() { fail PipeError.canceled }

@@ -1,6 +1,7 @@
 // Decides when an attempt's output goes on: at once, or with --lines, when its line is complete.
+import io
 import ./log
-import ./output { OutputError }
+import ./output { Mismatch, OutputError }
 import ./scratch { ScratchFile }
 import ./spool { Spool }
 
@@ -14,7 +15,7 @@ pub type Mode = at_once | by_lines(folder: Path)
 
 // One attempt's output passes through a gate. What it still holds at the end is dropped with it.
 pub type Gate {
-  mode: Mode,
+  pub readonly mode: Mode,
   max_in_memory: Size,
   // The unfinished line is the first `bytes_on_disk` bytes of `file`, followed by `in_memory`.
   file: ScratchFile? = none,
@@ -23,15 +24,76 @@ pub type Gate {
   has_warned: Bool = false,
   pub readonly bytes_taken: Int = 0,
 }
+  claim @bytes_on_disk == if @file is some(file) { file.contents.size } else { 0 }
+  claim every method { identical(@mode, old @mode) }
+
+pub spec fn Gate.held(self) -> [u8] {
+  if @file is some(file) { file.contents + @in_memory } else { @in_memory }
+}
+
+// Only --lines holds bytes back, and only those beyond all that has been forwarded.
+pub spec fn Gate.follows(self, sent: Spool) -> Bool {
+  @held().is_empty() or @mode is :by_lines(_) and sent.position == sent.size
+}
+
+// Whether `later` has gained nothing on `earlier`, or ends with a newline.
+pub spec fn adds_whole_lines(earlier: [u8], later: [u8]) -> Bool {
+  later.size == earlier.size or later.size > 0 and later[later.size - 1] == '\n'
+}
+
+// Whether --lines is on, and the disk hasn't refused a long line.
+pub spec fn are_held_back(mode: Mode) -> Bool {
+  mode is :by_lines(_) and Gate.move_to_disk never failed
+}
 
 pub fn Gate.new(mode: Mode, max_in_memory: Size = 1024 * 1024) -> Gate {
   Gate { mode, max_in_memory }
 }
 
-pub fn Gate.is_holding(self) -> Bool { @bytes_on_disk > 0 or not @in_memory.is_empty() }
+pub fn Gate.is_holding(self) -> Bool {
+  claim result == not @held().is_empty()
+
+  @bytes_on_disk > 0 or not @in_memory.is_empty()
+}
 
 // Takes the attempt's next piece of output.
 pub fn Gate.pass(edit self, edit sent: Spool, piece: [u8]) {
+  proved require @follows(sent)
+  claim if succeeds { @follows(sent) }
+
+  // Each byte has been accepted or is held, in order, and what's printed is what was added.
+  claim if succeeds and scratch.reads_back() {
+    sent.stream[..sent.position] + @held()
+      == (old sent).stream[..old sent.position] + (old self).held() + piece
+  }
+
+  claim if not fails OutputError(:lost(_)) or sent.is_whole {
+    io.printed() is some(printed) and sent.stream == old sent.stream + printed
+  }
+
+  // Without --lines, each piece goes on as it is.
+  claim if @mode is :at_once { output.forward.calls.size == 1 }
+  claim before output.forward(_, bytes) { (old self).mode is :by_lines(_) or bytes == piece }
+
+  // The disk is only needed for a line that's too long for memory.
+  claim before Gate.move_to_disk(gate, _) { gate.in_memory.size > gate.max_in_memory }
+
+  // A complete line is never held, and an unfinished one is never forwarded.
+  claim if succeeds and not (old self).held().has('\n') { not @held().has('\n') }
+  claim if are_held_back(@mode) {
+    fails OutputError(:lost(_) | :unreadable_line(_))
+      or adds_whole_lines(old sent.stream, sent.stream)
+  }
+
+  // A mismatch is one that `forward` found, and it's the last thing that happens.
+  claim before output.forward(_, _) { output.forward never failed }
+  claim if succeeds { output.forward never failed }
+  claim every output.forward(_, _) failed e {
+    if e is Mismatch(found) { fails Mismatch(passed) and passed == found }
+  }
+
+  claim if fails Mismatch(_) { output.forward failed Mismatch(_) }
+
   @bytes_taken += piece.size
   :by_lines(folder) = copy @mode else return output.forward(edit sent, piece)
 
@@ -56,6 +118,9 @@ pub fn Gate.pass(edit self, edit sent: Spool, piece: [u8]) {
 
 // The file is no part of the spool, so the limit neither counts nor refuses it.
 fn Gate.move_to_disk(edit self, folder: Path) {
+  claim @held() == (old self).held()
+  claim if fails { ScratchFile.create failed _ or ScratchFile.append failed _ }
+
   if @file is none { @file = ScratchFile.create(folder) }
   edit file = @file else panic("the file has been made")
   file.append(@bytes_on_disk, @in_memory)
@@ -65,6 +130,34 @@ fn Gate.move_to_disk(edit self, folder: Path) {
 
 // Forwards what's held, followed by `ending`. A line that's all in memory takes a single write.
 pub fn Gate.release(edit self, edit sent: Spool, ending: [u8]) {
+  proved require @follows(sent)
+  claim if succeeds { @held().is_empty() }
+  claim if succeeds {
+    sent.position == old sent.position + (old self).held().size + ending.size
+  }
+
+  claim if succeeds { sent.size == max(old sent.size, sent.position) }
+  claim if succeeds and scratch.reads_back() {
+    sent.stream[..sent.position]
+      == (old sent).stream[..old sent.position] + (old self).held() + ending
+  }
+
+  claim if not fails OutputError(:lost(_)) or sent.is_whole {
+    io.printed() is some(printed) and sent.stream == old sent.stream + printed
+  }
+
+  claim if succeeds and ending.ends_with("\n") { adds_whole_lines(old sent.stream, sent.stream) }
+  claim if fails and not fails OutputError(:lost(_) | :unreadable_line(_)) {
+    sent.size == old sent.size and (old self).held().is_empty()
+  }
+
+  claim if succeeds { output.forward never failed }
+  claim every output.forward(_, _) failed e {
+    if e is Mismatch(found) { fails Mismatch(passed) and passed == found }
+  }
+
+  claim if fails Mismatch(_) { output.forward failed Mismatch(_) }
+
   @in_memory.extend(ending)
   if @file is some(file) {
     // A signal among these writes would leave half a line, so they get time to finish.
@@ -82,8 +175,27 @@ pub fn Gate.release(edit self, edit sent: Spool, ending: [u8]) {
 }
 
 fn forward_file(edit sent: Spool, file: ScratchFile, size: Size) {
+  proved require size == file.contents.size and (size == 0 or sent.position == sent.size)
+  claim succeeds or fails OutputError(:lost(_) | :unreadable_line(_))
+  claim output.forward never failed Mismatch(_)
+  claim if succeeds { output.forward never failed }
+  claim if succeeds {
+    sent.position == old sent.position + size and sent.size == old sent.size + size
+  }
+
+  claim if succeeds and scratch.reads_back() { sent.stream == old sent.stream + file.contents }
+  claim if not fails OutputError(:lost(_)) or sent.is_whole {
+    io.printed() is some(printed) and sent.stream == old sent.stream + printed
+  }
+
   var at = 0
   while at < size {
+    invariant 0 <= at <= size
+      and sent.position == old sent.position + at
+      and sent.size == old sent.size + at
+    invariant io.printed() is some(printed) and sent.stream == old sent.stream + printed
+    invariant if scratch.reads_back() { sent.stream == old sent.stream + file.contents[..at] }
+
     count = min(size - at, max_piece_bytes)
     piece = file.read(at, count) catch e { fail OutputError.unreadable_line(e) }
     output.forward(edit sent, piece)

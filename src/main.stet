@@ -127,6 +127,12 @@ fn run(job: Job, edit streams: Streams) -> u8 {
     io.printed() is some(printed) and streams.forwarded() == (old streams).forwarded() + printed
   }
 
+  // With --lines, a run that fails has printed nothing, or ended with a newline.
+  claim if result != 0 and lines.are_held_back(job.mode) {
+    retry.run returned :output_failed(:lost(_) | :unreadable_line(_))
+      or io.printed() is some(printed) and (printed.is_empty() or printed.last() == '\n')
+  }
+
   outcome = retry.run(edit streams, job.command, job.attempts, job.mode) catch e {
     return report.start_failure(job.program, e)
   }

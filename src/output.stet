@@ -40,6 +40,11 @@ pub fn forward(edit sent: Spool, piece: [u8]) {
       and earlier[offset] != piece[offset - start]
   }
 
+  // Only a failed write leaves it unknown what went out, and new bytes can fail in no other way.
+  claim if fails and not fails OutputError(:lost(_)) {
+    overlap > 0 and io.write_stdout never called and sent.stream == earlier
+  }
+
   // Passing the spool limit is no reason to fail.
   claim if fails OutputError(_) { io.write_stdout failed _ or Spool.replay failed _ }
 

@@ -60,8 +60,12 @@ pub fn run(
   }
 
   // Over all the attempts, each byte of the forwarded stream is printed once.
-  claim if fails or result is not :output_failed(_) or streams.sent.is_whole {
+  claim if fails or result is not :output_failed(:lost(_)) or streams.sent.is_whole {
     io.printed() is some(printed) and streams.forwarded() == (old streams).forwarded() + printed
+  }
+
+  claim if lines.are_held_back(mode) and (fails or not attempt.may_end_in_a_line(result)) {
+    lines.adds_whole_lines((old streams).forwarded(), streams.forwarded())
   }
 
   descriptor = descriptors.first_named(command)
@@ -78,6 +82,10 @@ pub fn run(
 
     invariant io.printed() is some(printed)
       and streams.forwarded() == (old streams).forwarded() + printed
+
+    invariant if lines.are_held_back(mode) {
+      lines.adds_whole_lines((old streams).forwarded(), streams.forwarded())
+    }
 
     latest = streams.attempt(command, mode)
     log.say(report.attempt_line(number, latest))
