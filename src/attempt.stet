@@ -209,8 +209,6 @@ fn relay(running: Filter, edit gate: Gate, edit sent: Spool) -> Outcome {
   {
     var late_bytes = 0
     while outage.limit_wait(() => running.read(edit late_bytes)) is some(piece) {
-      invariant output.forward never failed
-      invariant if late_bytes > 0 { filter.has_crashed() }
       invariant io.printed() is some(printed) and sent.stream == old sent.stream + printed
       invariant gate.follows(sent)
         and not gate.held().has('\n')
@@ -219,6 +217,7 @@ fn relay(running: Filter, edit gate: Gate, edit sent: Spool) -> Outcome {
         sent.stream[..sent.position] + gate.held() == filter.output_so_far()
       }
 
+      // A crash can come after any piece, so each has to leave the output at a line's end.
       invariant if lines.are_held_back(gate.mode) {
         lines.adds_whole_lines(old sent.stream, sent.stream)
       }
