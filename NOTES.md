@@ -89,4 +89,5 @@
 - A line of over 1 MiB goes out in several writes. After a signal, the rest of them get 5 seconds,
   and then it counts as cut short.
 - With `--lines`, a signal that comes once an attempt has succeeded and its last line has begun to go
-  out doesn't change the exit code, unless it cuts that write short.
+  out doesn't change the exit code, unless it cuts that write short. SIGKILL and the other signals
+  that end repipe at once still do.

@@ -29,7 +29,8 @@ wrote, and how many of those were new. If the filter is itself a pipeline, run i
 | `-l`, `--spool-limit SIZE` | The most input and output to keep, together, as in `500M`. The default is `1G`, which is 2^30 bytes. Past it the stream goes on, but retries are refused. |
 | `-d`, `--spool-dir DIR` | Where to keep the spool. The default is `$TMPDIR`, or /tmp. Its files have no names, so they vanish when repipe ends. |
 | `--keep DIR` | Makes DIR for the spool, and leaves the stream there if the run fails. See below. |
-| `--resume DIR` | Goes on with the stream that was kept in DIR. Give only one of these last three options. |
+| `--resume DIR` | Goes on with the stream that was kept in DIR. Give only one of `-d`, `--keep` and `--resume`. |
+| `--lines` | Forwards only whole lines, until an attempt succeeds. See below. |
 
 | Exit code | Meaning |
 |-|-|
@@ -39,6 +40,26 @@ wrote, and how many of those were new. If the filter is itself a pipeline, run i
 | 126, 127 | The filter couldn't be run, or wasn't found. |
 | 141 | The consumer went away. |
 | the filter's | It crashed with no attempts left, or its retry was refused. A signal gives 128 plus its number. |
+
+## Whole lines
+A filter that dies usually stops in the middle of a line. With `--lines`, that half doesn't go on:
+
+    $ printf 'ab\ncd\n' | tmp/repipe --lines -n 1 sh -c 'head -c 4; exit 7'
+    ab
+    repipe: attempt 1: read 4 bytes, wrote 4 (3 new): exited with 7
+    repipe: giving up after 1 attempt
+
+Each line is forwarded as soon as its newline (byte 10) comes. If the attempt succeeds, its
+unfinished last line is forwarded as it is. Otherwise that line is dropped: it counts in `wrote` but
+not in `new`, it isn't left in `DIR/output`, and the next attempt needn't repeat it. A resume may add
+the option or leave it out, but half a line that an earlier run did forward has to be repeated.
+
+A line may be of any length. One of over 1 MiB waits in a file with no name in the spool's folder, or
+in DIR. **The limit doesn't cover that file,** so it takes as much of the disk as the line needs.
+
+A failed run can still end in half a line if a write to standard output fails or is cut short, or if
+the disk fails under such a long line. If the disk won't take the line, repipe warns and forwards it
+unfinished, so that the stream goes on. If it won't give it back, the run ends with 125.
 
 ## Keeping a failed run
 If the filter always dies at the same place, keep the stream, and go on once it's fixed:
@@ -110,18 +131,23 @@ The rule goes by the text alone, so it misses other pipes, such as a named one, 
 script. A retry may find those already read, and exit with 0 and the wrong output.
 
 ## What's proved
-The rules are numbered as in NOTES.md. What's said here of replayed or compared bytes assumes that
-the disk reads back what was written to it.
+The rules are numbered as in NOTES.md. What's said here of replayed, compared or held bytes assumes
+that the disk reads back what was written to it.
 
-- **The spool.** When an attempt starts, every byte of input and output so far has been written to
+- **The spool.** When an attempt starts, every byte received or forwarded so far has been written to
   its place in a spool file, and repipe hasn't changed it since. A resume takes it that the kept
   files are as the last run left them.
 - **Input (rule 1).** Each attempt is fed the same input, in order and with no gap, from its first
   byte. Nothing else in repipe writes to the filter, or reads standard input, except that `--keep`
   saves the rest.
 - **Output (rule 2).** Of each piece of output, exactly the part beyond what was already forwarded
-  is written, and only if the part before it repeats what was forwarded. Nothing else in repipe
-  writes to standard output, apart from `--help`.
+  is written, or held back by `--lines`, and only if the part before it repeats what was forwarded.
+  Nothing else in repipe writes to standard output, apart from `--help`.
+- **Whole lines (rules 13 and 14).** With `--lines`, a run whose attempts fail has printed nothing or
+  ended with a newline, unless a write to standard output failed or was cut short, or the disk
+  refused a held line or couldn't read it back. No complete line waits for more output, and a crash
+  drops only what follows the last newline. What's said of success below holds with the option and
+  without it, so both print the same.
 - **Mismatches (rule 3).** A mismatch names the first byte that differs, or where a successful
   attempt's output ended too soon. Nothing more is forwarded, and the exit code is 123.
 - **Retries (rule 4).** There are at most N attempts, and only a crash is followed by another. A
@@ -132,9 +158,10 @@ the disk reads back what was written to it.
   name. That check itself is only tested.
 - **A failed input.** No attempt starts after it, and it never hides a success or a mismatch. All
   the output that's counted as forwarded was written, unless standard output failed too.
-- **The limit (rule 4).** No more is saved than the limit allows. A byte only goes unsaved once the
-  limit or the disk has refused one, or a write to standard output has failed. Such a refusal fails
-  no read or write of the stream, and no attempt starts after it.
+- **The limit (rule 4).** No more is spooled than the limit allows, apart from a line that
+  `--lines` is holding back. A byte that's received or forwarded only goes unsaved once the limit or
+  the disk has refused one, or a write to standard output has failed. Such a refusal fails no read or
+  write of the stream, and no attempt starts after it.
 - **Success (rule 5).** A run only exits with 0 if its last attempt did, that attempt's output was
   read to its end, and what the whole run printed is exactly that output. For a resume, it's exactly
   the part of that output which follows `DIR/output`.
@@ -163,21 +190,24 @@ the disk reads back what was written to it.
 - A write to standard output that fails or is interrupted may have written part of its piece.
 - They leave out what a signal or a panic does. Either replaces the exit code, and the filter's
   input closes whenever repipe ends.
-- They take the limit and N as given. Reading those from the command line is only tested, and so is
-  counting a resume's kept bytes toward the limit.
+- They take the limit, N and `--lines` as given. Reading those from the command line is only tested,
+  and so is counting a resume's kept bytes toward the limit.
 
 Arithmetic and indexes that the compiler can't prove safe are checked at run time, and so are two
-assumptions about the child process in src/filter.stet. A failed check ends repipe with 101.
+assumptions about the child process in src/filter.stet, and one about a file in src/lines.stet. A
+failed check ends repipe with 101.
 
 ## What's only tested
 - **The messages, the reports' counts and the other exit codes.** Generated runs are compared with a
   simple model. They vary the input and when it arrives, how much of it the filter reads, the number
-  of attempts, the limit, and how each attempt ends, including by a signal. Other runs have
-  simulated faults.
+  of attempts, the limit, `--lines`, and how each attempt ends, including by a signal. Other runs
+  have simulated faults.
 - **A kept run and its resumes.** Generated series are compared with a model, which covers the last
   line, the limit and that a resume isn't refused without reason. A simulation tries kills, power
   cuts and disk faults in each run of a series. Saving the rest, each refusal, resumes at the same
   time, and signals that come while a run streams, saves or removes DIR have their own tests.
+- **Long lines, and signals with `--lines`.** test/lines.sh tries lines on each side of 1 MiB, a disk
+  that refuses one, and a signal that comes while one is going out or after a success.
 - **The count of bytes read.** A simulated filter takes all that it's offered, so only the scripts
   in test/ check that unread bytes are left out.
 - **Finishing after a failed input.** That the filter gets to convert what had arrived is tried with
@@ -191,5 +221,5 @@ assumptions about the child process in src/filter.stet. A failed check ends repi
 - **No deadlock (rule 7).** The scripts try slow readers, silent writers, filters that close their
   input, leftover processes, a spool that can't be written and a spool of 1 GiB.
 - **Memory (rule 7).** test/memory.sh fails if repipe's peak passes 16 MiB while it replays 100 MiB,
-  streams 1 GiB, gets its input a byte at a time, waits for a stalled reader or filter, or saves and
-  resumes 100 MiB. It takes about 3 MiB.
+  streams 1 GiB, gets its input a byte at a time, waits for a stalled reader or filter, saves and
+  resumes 100 MiB, or holds back a line of 100 MiB. It takes about 3 MiB, or 5 with such a line.
