@@ -131,44 +131,45 @@ The rule goes by the text alone, so it misses other pipes, such as a named one, 
 script. A retry may find those already read, and exit with 0 and the wrong output.
 
 ## What's proved
-The rules are numbered as in NOTES.md. What's said here of replayed, compared or held bytes assumes
-that the disk reads back what was written to it.
+The rules are numbered as in NOTES.md. The proofs assume that repipe's files read back as they were
+written. So **nothing else may change the files in DIR,** during a run or between runs. If one is cut
+short during a run, a retry or a resume may read zeros in place of the lost bytes, with no warning.
 
 - **The spool.** When an attempt starts, every byte received or forwarded so far has been written to
-  its place in a spool file, and repipe hasn't changed it since. A resume takes it that the kept
-  files are as the last run left them.
+  its place in a spool file, and repipe hasn't changed it since.
 - **Input (rule 1).** Each attempt is fed the same input, in order and with no gap, from its first
   byte. Nothing else in repipe writes to the filter, or reads standard input, except that `--keep`
   saves the rest.
-- **Output (rule 2).** Of each piece of output, exactly the part beyond what was already forwarded
-  is written, or held back by `--lines`, and only if the part before it repeats what was forwarded.
-  Nothing else in repipe writes to standard output, apart from `--help`.
-- **Whole lines (rules 13 and 14).** With `--lines`, a run whose attempts fail has printed nothing or
-  ended with a newline, unless a write to standard output failed or was cut short, or the disk
-  refused a held line or couldn't read it back. No complete line waits for more output, and a crash
-  drops only what follows the last newline. What's said of success below holds with the option and
-  without it, so both print the same.
-- **Mismatches (rule 3).** A mismatch names the first byte that differs, or where a successful
-  attempt's output ended too soon. Nothing more is forwarded, and the exit code is 123.
-- **Retries (rule 4).** There are at most N attempts, and only a crash is followed by another. A
-  crash is always retried, unless the attempts have run out, a byte has gone unsaved, the input has
-  failed, an ARG names a descriptor, the attempt's processes can't be listed or repipe has been told
-  to stop.
+- **Output (rule 2).** An attempt's output is only forwarded from where the earlier output stopped,
+  and only if it has repeated all of that. No byte is skipped. Nothing else in repipe writes to
+  standard output, apart from `--help`.
+- **Whole lines (rule 13).** With `--lines`, a run that fails has printed nothing, or ended with a
+  newline. There are two exceptions: a write to standard output failed or was cut short, or the file
+  for a line of over 1 MiB couldn't be made, written or read back. That file can fail if the disk is
+  full, or if the spool's folder is moved or removed during the run.
+- **No line is delayed.** Every complete line that repipe has read is forwarded before it reads more,
+  so `--lines` only holds back, or drops, what follows the last newline.
+- **Mismatches (rule 3).** A mismatch names the first byte that differs, or where the attempt's
+  output ended too soon. Nothing more is forwarded, and the exit code is 123.
+- **Retries (rule 4).** There are at most N attempts, and only a crash is followed by another. An
+  attempt that's reported as a crash is always retried, unless the attempts have run out, a byte has
+  gone unsaved, an ARG names a descriptor, its processes can't be listed or repipe has been told to
+  stop.
 - **Descriptors (rule 8).** A filter never runs twice if any ARG passes the check for a descriptor's
   name. That check itself is only tested.
-- **A failed input.** No attempt starts after it, and it never hides a success or a mismatch. All
-  the output that's counted as forwarded was written, unless standard output failed too.
+- **A failed input.** No attempt starts after it, and it never hides a success or a mismatch. It
+  loses none of the output that's counted as forwarded, unless standard output failed too.
 - **The limit (rule 4).** No more is spooled than the limit allows, apart from a line that
-  `--lines` is holding back. A byte that's received or forwarded only goes unsaved once the limit or
-  the disk has refused one, or a write to standard output has failed. Such a refusal fails no read or
-  write of the stream, and no attempt starts after it.
-- **Success (rule 5).** A run only exits with 0 if its last attempt did, that attempt's output was
-  read to its end, and what the whole run printed is exactly that output. For a resume, it's exactly
-  the part of that output which follows `DIR/output`.
-- **Stopping (rule 6).** repipe only closes the filter's input once the real input has ended and all
-  of it has been fed, or the filter has succeeded, or its group has been sent SIGKILL and repipe has
-  been through its other processes to kill them. Both also come before any retry. That this finds
-  and kills them all is only tested.
+  `--lines` is holding back. Every byte is saved until the limit or the disk refuses one, or a write
+  to standard output fails. A refused byte doesn't make the run fail, but no attempt starts after it.
+- **Success (rules 5 and 14).** A run only exits with 0 if its last attempt did, that attempt's
+  output was read to its end, and the whole run printed exactly that output. A resume printed exactly
+  the part that follows `DIR/output`. So a run that exits with 0 prints the same with `--lines` as
+  without it.
+- **Stopping (rule 6).** Unless the filter has succeeded or been fed the whole input, repipe tries to
+  kill all its processes before closing its input. It also does so before any retry. What's proved
+  is that order, and that the filter's group is sent SIGKILL. Finding and killing its other processes
+  is only tested.
 - **Keeping (rules 10 and 11).** However the attempts end, repipe only records `DIR/output` as exact
   if it has gained just what this run printed. It only records the input as whole if it has read the
   end and saved every byte, and the saving of the rest never reads on after a failed read. Both
@@ -187,8 +188,13 @@ that the disk reads back what was written to it.
 - Each is about one run. That the next run reads back the state that was recorded, that the lock
   keeps it out meanwhile, and so that rule 10 holds over a series of runs, is only tested.
 - They don't say that a run makes progress, or ends.
+- They don't say that a crash is always reported as a crash, or that a filter's success always gives
+  exit code 0. So it's only tested that a crash with too little output is retried and isn't called a
+  mismatch, and that `--lines` doesn't fail a run that would have succeeded.
+- After a crash, they only cover the output that repipe has read. That it reads what the filter left
+  in its pipe is only tested.
 - A write to standard output that fails or is interrupted may have written part of its piece.
-- They leave out what a signal or a panic does. Either replaces the exit code, and the filter's
+- They leave out what a signal or a panic does. Either can replace the exit code, and the filter's
   input closes whenever repipe ends.
 - They take the limit, N and `--lines` as given. Reading those from the command line is only tested,
   and so is counting a resume's kept bytes toward the limit.
