@@ -1,5 +1,67 @@
 # Reviews
 
+## 2027-01-07, a second look
+Two more bugs. Each needs a stopping signal to come while nobody is reading repipe's standard error,
+as with `2>&1` in front of a stalled consumer. The code hasn't changed since the review below, so its
+two bugs are still open.
+
+### 1. If the limit's warning is waiting for its reader, SIGTERM doesn't stop the filter
+    seq 1000000 |
+      timeout 2 repipe -l 300K bash -c 'tee >(timeout 60 sort -o saved)' 2>&1 | sleep 12
+    wc -l saved
+
+- **Right answer:** 0 lines. NOTES.md says that SIGTERM stops the filter and then ends repipe, and
+  README.md that every process is killed, whatever its group. Rule 6 rules out a cut stream.
+- **What it did:** repipe ended 7 seconds after the signal, and `sort` outlived it, saw its input end
+  and saved 23,697 to 34,619 of the 1,000,000 lines. That happened in 13 of 15 runs, and in none of
+  the 15 without `-l` or without `2>&1`.
+- A filter that traps SIGTERM to clean up never got it. Without `-l` it did.
+
+### 2. With DIR, SIGTERM then takes 10 minutes, and leaves a whole stream unresumable
+Here the filter's own warnings fill standard error, and standard output is a file:
+
+    seq 3 | timeout 2 repipe --keep job sh -c 'cat; yes warning >&2' 2>&1 >out | sleep 630
+    repipe --resume job cat
+
+- **Right answer:** repipe ends within seconds, as it does without `--keep`, and DIR is resumable.
+  Its input is whole, `DIR/output` is exact and no write to standard output failed, which is all that
+  README.md asks. NOTES.md gives the 10 minutes for syncing DIR, and there are 12 bytes to sync.
+- **What it did:** ended 607 seconds after the signal. Both files had their 6 bytes, but the resume
+  was refused: `its last run didn't finish saving it`.
+- The wait is as long for `seq 300000 | timeout 2 repipe --keep job cat 2>&1 | sleep 630`, which
+  needs no warnings and no limit. Without `--keep` it's 7.6 seconds.
+
+### For the owner to decide
+README.md or NOTES.md names each of these gaps, and the review below doesn't. I saw each happen.
+
+- **Stopping a resume in front of a slow consumer can spoil DIR for good.** With a reader that takes
+  64 KiB at a time, at 1 MB/s, SIGTERM left DIR not resumable in 30 of 30 runs. With 4 KiB reads it
+  was 7 of 60. In every one, `DIR/output` had exactly as many bytes as the reader got.
+- **So does SIGUSR1,** as one might send to ask for progress, even if nothing has been forwarded.
+- **A second Ctrl-C can leave a cut stream.** It ends repipe during the filter's 2 seconds of grace.
+  A `sort -o` that ignored SIGTERM, under `timeout` or `setsid -w`, then saved what it had so far.
+  Rule 6 makes no exception for this.
+- **A failed input loses what had arrived if the filter is slow to start.** On a socket that was
+  reset after 4 bytes, `sh -c 'sleep 3; cat'` was stopped before it read any, and the exit code was 125.
+- **A crash that the shell hides also removes the kept stream.**
+  `seq 5 | repipe --keep job sh -c '(head -2; exit 1) | sort'` printed 2 lines, removed DIR and
+  exited with 0.
+
+### Tried, with no fault found
+- 1,500 random runs with up to 19 crashes each, on files, pipes, Unix and TCP sockets and a terminal,
+  blocking or not. The filters resized their pipes, reopened them, spliced or wrote packets. I
+  compared the output, and each report's `read` and `wrote`.
+- 1,200 signals to the producer and repipe together, some while both were suspended. No cut input
+  was called whole, or ended for the filter. Also Ctrl-Z, `bg`, `fg` and `kill %1` in a real shell.
+- Stalls of 700 seconds in the producer, the filter, the reader, a long line and the saving of the rest.
+- Node, a Python process pool, strace and gdb as filters. A process that keeps forking away, and
+  3,000 orphans among 3,000 bystanders.
+- What the filter inherits: signals, limits, descriptors and odd variables. Named pipes whose other
+  end had gone, files read from the middle, odd sizes for `-l`, and low limits on memory and descriptors.
+- DIR as `.` or `..`, copied by hard links, with links inside it, and with its parent renamed.
+
+Not tried, again: a disk that's really full, a power cut, another user's process, or running as process 1.
+
 ## 2027-01-07, after `--lines`
 Two bugs. Each needs someone else to change repipe's files or folder during a run. I found none
 without that.
