@@ -720,6 +720,44 @@ test "whatever fails in a run or a resume, no byte is forwarded twice or skipped
   })
 }
 
+// Copies its input as it comes, and "crash" then fails.
+fn copier(program: Str) -> u8 {
+  while (io.read_stdin_chunk() catch _ { return 1 }) is some(piece) {
+    io.write_stdout(piece) catch _ { return 1 }
+  }
+
+  if program == "crash" { 7 } else { 0 }
+}
+
+test "however a kept file is cut, the stream goes on and nothing is replayed" with scenarios {
+  run_as_written()  // What's expected depends on the count of attempts.
+  scenarios.run(main, autostart: false, other_programs: copier, () => {
+    stream = "abc"
+    name = each("input", "output")
+    cut_after = each(1..=stream.size)
+    left = stream[..each(0..cut_after)]
+    (arguments, exit_code) = each(("copy", 0), ("crash", 7), ("-n 1 crash", 7))
+
+    process = start_command("--keep job {arguments}")
+    for at in 0..stream.size {
+      process.type_text(stream[at..at + 1])
+      expect process.wait_for_exit(1s) is none
+      if at + 1 == cut_after { scenarios.write_file("job/{name}", left) }
+    }
+
+    process.close_input()
+    expect process.wait_for_exit(1m) == exit_code and process.stdout() == stream
+    expect Exec.calls.size == 1 and is_folder("job") == (exit_code != 0)
+    if exit_code == 0 { return }
+
+    expect read_file("job/{name}") == left
+    expect read_file(if name == "input" { "job/output" } else { "job/input" }) == stream
+    expect process.stderr().contains("(partial)") == (name == "input")
+    expect process.stderr().ends_with("not resumable\n")
+    expect run_command("--resume job copy").exit_code == 125
+  })
+}
+
 test "a folder that can't be synced isn't resumable" with scenarios {
   with_capitals(() => {
     scenarios.set_disk_fault(:error_after(each(0..4)))

@@ -62,6 +62,9 @@ pub fn ScratchFile.append(edit self, end: Size, bytes: [u8]) {
     identical(file, old @on_disk) and at == end and data == bytes
   }
 
+  // Others can cut a kept file at any moment. A write at an offset would then fill the gap with
+  // zeros, and give the file the right size again.
+  claim if @is_kept { io.File.write_at never called }
   claim never uses files except [io.File.write_at]
 
   @on_disk.write_at(end, bytes)

@@ -34,6 +34,12 @@ pub fn Spool.keep(take on_disk: io.File, size: Size = 0) -> Spool {
   Spool { stream: proof_only(file.contents), file, size }
 }
 
+// Whether the file is out of others' reach, or has been found to be as long as the stream.
+pub spec fn Spool.is_measured(self) -> Bool {
+  not @file.is_kept
+    or any io.File.size(file) returned found { identical(file, @file.on_disk) and found == @size }
+}
+
 // How many bytes the current attempt has yet to go through again.
 pub fn Spool.backlog(self) -> Int { @size - @position }
 

@@ -4,7 +4,7 @@ set -eu
 . "$(dirname "$0")/helpers.sh"
 
 empty() {
-  until [ -s "$1" ]; do sleep 0.05; done
+  until [ -s "$1" ]; do sleep 0.002; done
   : > "$1"
 }
 
@@ -38,3 +38,13 @@ repipe --keep job sh -c "$cuts_output" < /dev/null > out
 expect_code 0
 [ "$(cat out)" = $'a\nb' ]
 [ ! -e job ]
+
+# A cut may come at any moment of a busy stream, even just before a write.
+for _ in $(seq 100); do
+  { dd if=<(yes) bs=64 count=20000 iflag=fullblock status=none & empty job/input; wait $!; } \
+    | repipe --keep job -n 1 sh -c 'cat > /dev/null; exit 7'
+  expect_code 7
+  grep -q '(partial)' err || fail "$(cat err)"
+  [ -z "$(tr -d 'y\n' < job/input | od -c -N 1 -An)" ] || fail "the input has gained other bytes"
+  expect_refused
+done
