@@ -24,12 +24,13 @@
 10. Over a run and all its resumes, however each ends, no output byte is forwarded twice or skipped.
     If a resume exits with 0, their outputs joined are exactly its last attempt's output.
 11. A resume never runs a filter on partial input.
-12. Each kept file is always the start of its stream, with no gap. repipe never changes or removes a
-    saved byte, except when a `--keep` run exits with 0.
+12. Each kept file is always the start of its stream, with no gap, unless someone else changes it.
+    repipe never changes or removes a saved byte, except when a `--keep` run exits with 0.
 13. With `--lines`, a run that fails has forwarded nothing, or ends what it forwarded with a newline,
     unless a write to standard output failed or was cut short, or the disk failed to hold a line of
     over 1 MiB and give it back.
 14. If the first attempt succeeds, the output is the same with `--lines` as without it.
+15. No attempt or resume gets other bytes because a kept file was cut short.
 
 ## Other rules
 - The spool limit counts input and output together.
@@ -81,6 +82,9 @@
   as cut short, even if a stalled reader had taken none of it.
 - A kept file stops at the last piece that fitted the limit, so it may be up to 64 KiB short of it.
   With `--lines`, a piece of output also has up to 1 MiB that was held back.
+- A kept file whose size changes during a run gets a warning, at the next write to it or when the
+  attempt ends. Nothing more is added to it, though a piece that's being written just then lands
+  after the cut. The other file is still saved, so a cut output doesn't end the saving of the input.
 - A resume that passes the limit streams on and may exit with 0, but it can't be repeated.
 - If DIR can't be synced, repipe says why, and calls it not resumable.
 - `--lines` only holds back new bytes. Those that repeat forwarded ones are compared as they come, so

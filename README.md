@@ -90,6 +90,9 @@ another run is using it, its files already pass the limit, or either one's size 
 edits to the files aren't noticed.** It's also refused if the last run there was cut off before it
 could sync, as by SIGKILL, a second Ctrl-C or a power cut.
 
+- If either file is cut short during a run, repipe warns, the stream goes on and the attempt may
+  still succeed. But a crash isn't retried, DIR isn't resumable, and a cut input is partial. A cut
+  that comes once a replay is starting may end the run with 125.
 - A pipe ends in the same way whether its writer finished or died. So if the producer dies by
   itself, or before repipe is signaled, what it had sent counts as whole.
 - Forwarded means written to standard output. repipe can't tell if the consumer then lost it, and a
@@ -132,8 +135,8 @@ script. A retry may find those already read, and exit with 0 and the wrong outpu
 
 ## What's proved
 The rules are numbered as in NOTES.md. The proofs assume that repipe's files read back as they were
-written. So **nothing else may change the files in DIR,** during a run or between runs. If one is cut
-short during a run, a retry or a resume may read zeros in place of the lost bytes, with no warning.
+written. So **an edit to a file in DIR that keeps its size isn't noticed,** during a run or between
+runs.
 
 - **The spool.** When an attempt starts, every byte received or forwarded so far has been written to
   its place in a spool file, and repipe hasn't changed it since.
@@ -160,8 +163,8 @@ short during a run, a retry or a resume may read zeros in place of the lost byte
 - **A failed input.** No attempt starts after it, and it never hides a success or a mismatch. It
   loses none of the output that's counted as forwarded, unless standard output failed too.
 - **The limit (rule 4).** No more is spooled than the limit allows, apart from a line that
-  `--lines` is holding back. Every byte is saved until the limit or the disk refuses one, or a write
-  to standard output fails. A refused byte doesn't make the run fail, but no attempt starts after it.
+  `--lines` is holding back. Every byte is saved until the limit or the disk refuses one, a kept
+  file's size is in doubt, or a write to standard output fails. A refused byte doesn't make the run fail, but no attempt starts after it.
 - **Success (rules 5 and 14).** A run only exits with 0 if its last attempt did, that attempt's
   output was read to its end, and the whole run printed exactly that output. A resume printed exactly
   the part that follows `DIR/output`. So a run that exits with 0 prints the same with `--lines` as
@@ -179,6 +182,8 @@ short during a run, a retry or a resume may read zeros in place of the lost byte
   DIR is in use. It never reads standard input.
 - **Kept files (rule 12).** What has been saved in each is the start of its stream, and only grows.
   Once it's set up, DIR is only removed by a `--keep` run whose last attempt succeeded.
+- **Cut files (rule 15).** A kept file is only written by appending, so repipe can't fill a cut with
+  zeros. A retry only follows if both files had their streams' sizes when the last attempt ended.
 
 ### Where the proofs stop
 - They're about the calls that repipe makes. That pipes deliver their bytes, and that SIGKILL kills,
@@ -212,6 +217,8 @@ failed check ends repipe with 101.
   line, the limit and that a resume isn't refused without reason. A simulation tries kills, power
   cuts and disk faults in each run of a series. Saving the rest, each refusal, resumes at the same
   time, and signals that come while a run streams, saves or removes DIR have their own tests.
+- **Cut files (rule 15).** Each file is cut to each length after each piece of a short stream, and
+  test/cuts.sh cuts the input at random moments of a busy one.
 - **Long lines, and signals with `--lines`.** test/lines.sh tries lines on each side of 1 MiB, a disk
   that refuses one, and a signal that comes while one is going out or after a success.
 - **The count of bytes read.** A simulated filter takes all that it's offered, so only the scripts

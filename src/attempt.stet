@@ -141,7 +141,7 @@ pub fn Streams.attempt(edit self, command: exec.Command, mode: lines.Mode = :at_
   }
 
   unread = if outcome is :ended(_) { running.finish() } else { running.stop() }
-  Report {
+  report = Report {
     outcome,
     bytes_read: @feeder.bytes_fed - unread,
     bytes_written: match outcome {
@@ -151,6 +151,10 @@ pub fn Streams.attempt(edit self, command: exec.Command, mode: lines.Mode = :at_
     },
     bytes_new: @sent.size - already_sent,
   }
+
+  @feeder.input.check_size()
+  @sent.check_size()
+  report
 }
 
 // Forwards the filter's output, and then waits for it to end.

@@ -32,6 +32,8 @@ pub fn Input.rewind(edit self) {
   @spool.rewind()
 }
 
+pub fn Input.check_size(edit self) { @spool.check_size() }
+
 // All the input that has been handed out so far.
 pub spec fn given_so_far() -> [u8] {
   Input.next.calls.flat_map(call => if call.result is some(some(piece)) { piece } else { [] })
@@ -96,7 +98,8 @@ pub fn Input.save_rest(edit self) {
   claim if old @has_failed { Stdin.read never called }
   claim before Input.next(input) { not input.has_failed }
 
-  if @has_ended or @has_failed or not Budget.is_open() or tasks.is_canceled() { return }
+  can_save = @spool.is_whole and Budget.is_open()
+  if @has_ended or @has_failed or not can_save or tasks.is_canceled() { return }
 
   log.say("saving the rest of the input")
   Budget.end_streaming()

@@ -61,6 +61,7 @@ pub fn create(path: Path) -> (KeptFolder, Streams) {
     io.Folder.create_new,
     io.File.lock,
     io.remove_tree,
+    Spool.keep,
     write_state,
   ]
 
@@ -77,8 +78,8 @@ fn furnish(path: Path) -> (KeptFolder, Streams) {
   state.lock()
   write_state(state, :in_use)
 
-  received = Spool.keep(folder.create_new("input", none, 0o600))
-  sent = Spool.keep(folder.create_new("output", none, 0o600))
+  received = Spool.keep(folder, "input", folder.create_new("input", none, 0o600))
+  sent = Spool.keep(folder, "output", folder.create_new("output", none, 0o600))
   (KeptFolder { path, folder, state }, Streams.of(Input.of(received, has_ended: false), sent))
 }
 
@@ -106,6 +107,7 @@ pub fn reopen(path: Path, limit: Size) -> (KeptFolder, Streams) {
     io.Folder.open_to_write,
     io.File.lock,
     io.File.sync,
+    Spool.keep,
     write_state,
   ]
 
@@ -145,7 +147,7 @@ fn reopen_spool(folder: io.Folder, name: Str, size: Size) -> Spool {
   file = folder.open_to_write(name, create: false)
   found = file.size()
   if found != size { fail Refusal.resized(name, size, found) }
-  Spool.keep(file, size)
+  Spool.keep(folder, name, file, size)
 }
 
 fn read_summary(file: io.File) -> Summary {

@@ -29,6 +29,7 @@ claim never uses files except [
   ScratchFile.read,
   ScratchFile.append,
   ScratchFile.clear,
+  io.File.size,
   kept.create,
   kept.reopen,
   KeptFolder.close,

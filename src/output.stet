@@ -1,6 +1,6 @@
 // Joins the attempts' outputs into one stream. The spool holds what has gone downstream.
 import io
-import ./scratch
+import ./scratch { ScratchFile }
 import ./spool { Spool }
 
 // Each offset counts from 0, in the output as a whole.
@@ -23,7 +23,7 @@ pub fn forward(edit sent: Spool, piece: [u8]) {
   claim if succeeds { sent.position == start + piece.size }
 
   // Only what has gone out is saved, and after a failed write the spool never passes for whole.
-  claim before io.File.write_at(_, _, bytes) { io.write_stdout(bytes) returned _ }
+  claim before ScratchFile.append(_, _, bytes) { io.write_stdout(bytes) returned _ }
   claim if sent.is_whole {
     io.printed() is some(printed) and sent.stream == earlier + printed and old sent.is_whole
   }

@@ -2,13 +2,19 @@
 // calls that it makes on the real file, so the record can't say more than was done.
 import file_changes
 import io
+import system
+import unix { FileControl }
 
 // The file begins with `contents`. A write that failed may have left more after that.
+// Others can cut a kept file short, so that's written through `appender`, which only adds to its
+// end. A cut then shows in its size for good, and never turns into zeros.
 pub type ScratchFile {
   pub readonly on_disk: io.File,
   pub readonly is_kept: Bool = false,
+  appender: system.OpenFile? = none,
   pub readonly contents: ProofOnly<List<u8>> = proof_only([]),
 }
+  claim @is_kept == (@appender is not none)
   claim every method except [append] { (old @contents).starts_with(@contents) }
   claim every method {
     identical(@on_disk, old @on_disk) and @is_kept == old @is_kept
@@ -31,10 +37,22 @@ pub fn ScratchFile.create(folder: Path) -> ScratchFile {
 
 // Takes a file that is to outlast this program, and in which earlier runs left `size` bytes. The
 // record has zeros in their place, so a claim about a resume has to be proved for any contents.
-pub fn ScratchFile.keep(take on_disk: io.File, size: Size) -> ScratchFile {
-  claim result.is_kept and result.contents.size == size
+pub fn ScratchFile.keep(
+  folder: io.Folder,
+  name: Str,
+  take on_disk: io.File,
+  size: Size,
+) -> ScratchFile {
+  claim if succeeds { result.is_kept and result.contents.size == size }
+  claim never uses files except [FileControl.open_append]
 
-  ScratchFile { on_disk, is_kept: true, contents: proof_only(range_list(0, size).map(_ => u8(0))) }
+  appender = match FileControl.open_append(folder.handle.entry(name), 0o600) {
+    :ok(opened) => opened
+    :failed(reason) => fail on_disk.error(reason)
+  }
+
+  spec zeros = range_list(0, size).map(_ => u8(0))
+  ScratchFile { on_disk, is_kept: true, appender, contents: proof_only(zeros) }
 }
 
 pub fn ScratchFile.read(self, at: Int, count: Int) -> List<u8> {
@@ -57,17 +75,32 @@ pub fn ScratchFile.read(self, at: Int, count: Int) -> List<u8> {
 pub fn ScratchFile.append(edit self, end: Size, bytes: [u8]) {
   proved require end == @contents.size
   claim @contents == if succeeds { old @contents + bytes } else { old @contents }
-  claim if succeeds { io.File.write_at returned _ } else { io.File.write_at failed _ }
+  claim if succeeds {
+    io.File.write_at returned _ or FileControl.append returned :done
+  } else {
+    io.File.write_at failed _ or FileControl.append returned :failed(_)
+  }
+
   claim before io.File.write_at(file, at, data) {
     identical(file, old @on_disk) and at == end and data == bytes
   }
 
-  // Others can cut a kept file at any moment. A write at an offset would then fill the gap with
-  // zeros, and give the file the right size again.
-  claim if @is_kept { io.File.write_at never called }
-  claim never uses files except [io.File.write_at]
+  claim before FileControl.append(file, data) {
+    (old self).appender is some(appender) and identical(file, appender) and data == bytes
+  }
 
-  @on_disk.write_at(end, bytes)
+  claim FileControl.append.calls.size <= 1
+
+  // A write at an offset would fill a cut with zeros, and give the file the right size again.
+  claim if @is_kept { io.File.write_at never called }
+  claim never uses files except [io.File.write_at, FileControl.append]
+
+  if @appender is some(appender) {
+    if FileControl.append(appender, bytes) is :failed(reason) { fail @on_disk.error(reason) }
+  } else {
+    @on_disk.write_at(end, bytes)
+  }
+
   @contents = proof_only(@contents + bytes)
 }
 

@@ -1,6 +1,7 @@
 // A stream's bytes so far, kept in a file so that the next attempt can go through them again.
 import io
 import ./budget { Budget }
+import ./log
 import ./scratch { ScratchFile }
 
 // `size` counts the stream's bytes, and `position` is how far the current attempt has got in them.
@@ -28,9 +29,9 @@ pub fn Spool.create(folder: Path) -> Spool {
   Spool { file: ScratchFile.create(folder) }
 }
 
-// A spool in a kept file, which has the stream's first `size` bytes.
-pub fn Spool.keep(take on_disk: io.File, size: Size = 0) -> Spool {
-  file = ScratchFile.keep(on_disk, size)
+// A spool in a kept file, which is `name` in `folder` and has the stream's first `size` bytes.
+pub fn Spool.keep(folder: io.Folder, name: Str, take on_disk: io.File, size: Size = 0) -> Spool {
+  file = ScratchFile.keep(folder, name, on_disk, size)
   Spool { stream: proof_only(file.contents), file, size }
 }
 
@@ -38,6 +39,34 @@ pub fn Spool.keep(take on_disk: io.File, size: Size = 0) -> Spool {
 pub spec fn Spool.is_measured(self) -> Bool {
   not @file.is_kept
     or any io.File.size(file) returned found { identical(file, @file.on_disk) and found == @size }
+}
+
+// Stops trusting a kept file that someone else has cut short or added to, and adds no more to it.
+pub fn Spool.check_size(edit self) {
+  claim @stream == old @stream
+  claim if @is_whole {
+    old @is_whole and @position == old @position and @is_measured()
+  }
+
+  claim if old @is_whole and not @is_whole { has_doubted_a_size(@size) }
+
+  if not @is_whole or not @file.is_kept { return }
+
+  problem = {
+    found = @file.on_disk.size()
+    if found == @size { return }
+    "has changed from {@size} to {found} bytes"
+  } catch e {
+    "can't be read ({e.reason})"
+  }
+
+  log.say("the size of {@file.on_disk.name} {problem}: it can't be replayed")
+  @skip_backlog()
+  @is_whole = false
+}
+
+spec fn has_doubted_a_size(expected: Int) -> Bool {
+  io.File.size failed _ or any io.File.size(_) returned found { found != expected }
 }
 
 // How many bytes the current attempt has yet to go through again.
@@ -72,18 +101,20 @@ pub fn Spool.replay(edit self, count: Int) -> List<u8> {
 pub fn Spool.extend(edit self, bytes: [u8]) {
   proved require @backlog() == 0
   claim succeeds and @stream == old @stream + bytes and @backlog() == 0
-  claim @is_whole == (old @is_whole and io.File.write_at returned _)
-  claim before io.File.write_at(_, at, data) {
+  claim @is_whole == (old @is_whole and ScratchFile.append returned _)
+  claim before ScratchFile.append(_, at, data) {
     at == old @size and data == bytes and Budget.reserve(count: bytes.size) returned true
   }
 
-  // It only gives up if the budget or the disk refuses, and it charges for the bytes just once.
+  // It only gives up if the budget or the disk refuses, or the file has changed, and it charges for
+  // the bytes just once.
   claim if old @is_whole and not @is_whole {
-    Budget.reserve returned false or io.File.write_at failed _
+    Budget.reserve returned false or ScratchFile.append failed _ or has_doubted_a_size(old @size)
   }
 
   claim before Budget.reserve(count) { count == bytes.size and Budget.reserve never called }
 
+  @check_size()
   if @is_whole and not save(edit @file, @size, bytes) {
     @is_whole = false
     if not @file.is_kept { @file.clear() }  // The attempt has no backlog, so nothing needs it.

@@ -55,6 +55,17 @@ test "a spool that missed one write is never whole again" {
   expect not Budget.reserve(1)
 }
 
+test "a cut that comes between the check of a kept file and a write to it is noticed" {
+  folder = io.Folder.open_to_edit(".")
+  var spool = Spool.keep(folder, "input", folder.create_new("input", none))
+  spool.extend("abc")
+  spool.file.on_disk.resize(each(0..3))
+  Disk.size.answer_next(:ok(3))
+  spool.extend("de")
+  spool.check_size()
+  expect not spool.is_whole and not io.read("input").has(0)
+}
+
 test "a file that someone else has cut short isn't replayed" {
   var spool = Spool.create(".")
   spool.extend("abc")
