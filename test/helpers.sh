@@ -19,3 +19,19 @@ expect_code() {
 expect_line() {
   grep -qxF -- "repipe: $1" err || fail "expected '$1', but got: $(cat err)"
 }
+
+started=()
+
+# Runs a command in the background, in a new folder.
+start() {
+  (cd "$(mktemp -d -p .)"; "$@") &
+  started+=("$! $*")
+}
+
+wait_for_all() {
+  local job failures=0
+  for job in "${started[@]}"; do
+    wait "${job%% *}" || { echo "failed: ${job#* }"; failures=1; }
+  done
+  return $failures
+}
