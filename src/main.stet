@@ -47,6 +47,10 @@ claim never uses Stdin except [Input.next]
 claim never uses Input.next except [attempt.Feeder.feed, Input.save_rest]
 claim never uses Stdout except [output.forward, cli.read, cli.report]
 
+// A write to standard error holds up every task, and no signal ends it. So that's only done for a
+// wrong command line, when there's nothing yet to stop or save.
+claim never uses Stderr except [cli.read, cli.report]
+
 // Runs a filter in a pipeline, and runs it again on the same input if it crashes.
 data Options {
   attempts: retry.Attempts = 3,  // how many times to run the filter, at most
