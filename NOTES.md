@@ -31,6 +31,7 @@
     over 1 MiB and give it back.
 14. If the first attempt succeeds, the output is the same with `--lines` as without it.
 15. No attempt or resume gets other bytes because a kept file was cut short.
+16. Stopping the filter and saving DIR never depend on anyone reading standard error.
 
 ## Other rules
 - The spool limit counts input and output together.
@@ -45,7 +46,11 @@
   Those bytes count toward the limit.
 - If the filter succeeds without reading all of the input, the rest is left unread, apart from what
   was on its way. That isn't put back, even in a file.
-- A retry starts as soon as the crashed attempt's output has been forwarded, with no delay.
+- A retry starts as soon as the crashed attempt's output has been forwarded, with no delay. But an
+  attempt waits until standard error has taken repipe's messages, so that its own come after them. In
+  a run with DIR it only waits until they've been stalled for 1 second (rule 16).
+- A run ends once its messages have been taken. After a stopping signal it waits 5 seconds for that,
+  counted from when all else is done, and the rest are lost.
 - An attempt that crashes may have written less than was forwarded. That's no mismatch.
 - If the input fails, the filter still gets all that had arrived, but never sees its input end. Its
   output is forwarded until it ends or has been silent for 2 seconds, not counting waits for the

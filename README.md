@@ -23,6 +23,10 @@ Each attempt gets such a line on standard error. It says how many bytes the filt
 wrote, and how many of those were new. If the filter is itself a pipeline, run it with
 `bash -o pipefail -c`, or the shell may hide a crash.
 
+If nobody is reading standard error, repipe's messages wait, in order, and it doesn't exit until
+they've been taken. That never keeps it from stopping the filter or saving a kept run. After a
+stopping signal, messages that nobody takes within 5 seconds may be lost.
+
 | Option | Meaning |
 |-|-|
 | `-n`, `--attempts N` | How many times to run the filter, at most. The default is 3. |
@@ -231,6 +235,9 @@ failed check ends repipe with 101.
   repipe's descendants are signaled, and nobody else. test/escapes.sh tries each way to escape with
   each way for an attempt to fail, and test/bystanders.sh tries those that have to be left alone. A
   process that can't be killed is only simulated.
+- **An unread standard error (rule 16).** The compiler checks that messages go through one outbox.
+  That this never holds up a stop or the saving of DIR, and loses or reorders nothing, is tried by
+  test/unread_errors.sh. If repipe has no descriptor to spare for it, messages block as prints do.
 - **No deadlock (rule 7).** The scripts try slow readers, silent writers, filters that close their
   input, leftover processes, a spool that can't be written and a spool of 1 GiB.
 - **Memory (rule 7).** test/memory.sh fails if repipe's peak passes 16 MiB while it replays 100 MiB,

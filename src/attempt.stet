@@ -7,6 +7,7 @@ import tasks
 import ./filter { Ending, Filter, PipeError }
 import ./input { Input, InputError }
 import ./lines { Gate }
+import ./log
 import ./outage { Outage, OutageState }
 import ./output { Mismatch, OutputError }
 import ./scratch
@@ -119,7 +120,7 @@ pub fn Streams.attempt(edit self, command: exec.Command, mode: lines.Mode = :at_
   // There's one filter, and nothing else uses its pipes.
   claim Filter.start.calls.size <= 1
   claim never uses Filter.write except [Feeder.feed]
-  claim never uses Net except [Filter.read, Filter.write, Net.close, Filter.count_unread]
+  claim never uses Net except [Filter.read, Filter.write, Net.close, Filter.count_unread, log.say]
 
   @feeder.rewind()
   @sent.rewind()

@@ -9,6 +9,8 @@ import ./log
 import ./orphans
 import ./report
 
+type NotStarted {}
+
 // Whether a process that no attempt started is below us, or could be later. Process 1 of a
 // container inherits everyone's orphans.
 pub fn is_needed() -> Bool { Process.pid() == 1 or orphans.exist() }
@@ -26,11 +28,7 @@ pub fn run(signals: [unix.SignalKind]) -> u8 {
   }
 
   sockets.receive_signals(signals, received => {
-    :started(child) = exec.start(command, options) else {
-      log.say("can't start a copy of itself to run the filter")
-      return report.own_failure_code
-    }
-
+    :started(child) = exec.start(command, options) else fail NotStarted {}
     ending = tasks.cancel_when(
       () => exec.wait_for_end(child),
       () => {
@@ -47,5 +45,9 @@ pub fn run(signals: [unix.SignalKind]) -> u8 {
       }
       :gone | :timed_out => report.own_failure_code
     }
-  })
+  }) catch _ {
+    // No signal is being held by now, so one can end the wait for this message's reader.
+    log.say("can't start a copy of itself to run the filter")
+    report.own_failure_code
+  }
 }

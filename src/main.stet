@@ -48,8 +48,8 @@ claim never uses Input.next except [attempt.Feeder.feed, Input.save_rest]
 claim never uses Stdout except [output.forward, cli.read, cli.report]
 
 // A write to standard error holds up every task, and no signal ends it. So that's only done for a
-// wrong command line, when there's nothing yet to stop or save.
-claim never uses Stderr except [cli.read, cli.report]
+// wrong command line, or by an outbox that has no stream.
+claim never uses Stderr except [cli.read, cli.report, log.as_printed, log.Unsent.post]
 
 // Runs a filter in a pipeline, and runs it again on the same input if it crashes.
 data Options {
@@ -94,8 +94,8 @@ ByteCount is FromText {
 // The filter has a session of its own, so the terminal's signals only reach it through us.
 const stop_signals: List<unix.SignalKind> = [:int, :term, :hup, :quit, :xcpu]
 
-// After a signal, there has to be time to finish a write and then to stop the filter.
-const shutdown_time = filter.grace + 5s
+// After a signal, there has to be time to finish a write, to stop the filter and to say so.
+const shutdown_time = filter.grace + log.last_chance + 5s
 
 // A kept folder is synced after that, which can take minutes on a slow disk.
 const sync_time = 10m
@@ -179,6 +179,7 @@ fn run_and_keep(job: Job, path: Path) -> u8 {
     exit_code = run(job, edit streams)
     if exit_code == 0 and (job.is_success_final() or not tasks.is_canceled()) {
       folder.remove()
+      log.flush()
       tasks.quit(0)  // With the folder gone, it's too late for a signal to change the exit code.
     }
 
@@ -259,11 +260,11 @@ fn main() -> u8 {
   if options.lines { time_to_stop += lines.time_to_finish }
 
   (exit_code, received) = sockets.until_signal(stop_signals, time_to_stop, () => {
-    orphans.reap_during(() => {
+    log.deliver_during(() => orphans.reap_during(() => {
       if options.keep is not none { return run_and_keep(job, folder) }
       if options.resume is not none { return resume(job, folder) }
       run_unnamed(job, folder)
-    })
+    }))
   })
 
   if exit_code == 0 and job.is_success_final() { return 0 }

@@ -17,6 +17,12 @@ fn is_crash(outcome: Outcome) -> Bool { outcome is :ended(ending) and ending != 
 // Whether a signal has asked us to stop.
 fn is_interrupted() -> Bool { tasks.is_canceled() }
 
+// Lets our messages go out ahead of the next attempt's. A kept folder has to be saved in the end,
+// so that run goes on without a reader that has stalled.
+fn wait_for_messages(is_kept: Bool) {
+  _ = log.catch_up(if is_kept { 1s } else { forever })
+}
+
 // Returns the last attempt's outcome. Fails if the filter can't be started.
 pub fn run(
   edit streams: Streams,
@@ -71,6 +77,7 @@ pub fn run(
   descriptor = descriptors.first_named(command)
   if descriptor is some(argument) and max_attempts > 1 {
     log.say("retries are off: {argument} can't be replayed")
+    wait_for_messages(streams.sent.file.is_kept)
   }
 
   var number = 1
@@ -105,6 +112,8 @@ pub fn run(
       return latest.outcome
     }
 
+    wait_for_messages(streams.sent.file.is_kept)
+    if is_interrupted() { return latest.outcome }
     number += 1
   }
 }
