@@ -1,5 +1,7 @@
 import clock { FakeRandom }
 import exec { FakeStreams, Script, ScriptStep, Scripts }
+import io
+import sim
 import system { FakeDisk, FakeStdin, FakeStdout }
 import unix { FakeStderr }
 import ./budget { Allowance, Budget }
@@ -160,6 +162,31 @@ test "whenever the input fails, and however slow the reader, all that the filter
     :crash if not has_failed => :ended(:exited(1))
     :crash | :wait_for_more => :input_failed(:unreadable(:other))
   }
+}
+
+type Ticks = Int where 0 <= it <= 1000
+
+test "after a signal, a kept run's write is forwarded if it can finish within 5 seconds" (
+  signal_after: Ticks,
+  reader_delay: Ticks,
+  by_lines: Bool,
+) {
+  sim.set_max_delay(0ms)
+  folder = io.Folder.open_to_edit(".")
+  sent = Spool.keep(folder, "output", folder.create_new("output", none))
+  var streams = Streams.of(Input.create("."), sent)
+  Exec.register("convert", Script { steps: [:stdout("a\n"), :sleep(1h)] })
+
+  // The times are in hundredths of a second, and the signal comes between two of those.
+  _ = with Stdout = SlowStdout { delay: Duration.from_ms(reader_delay * 10) } {
+    tasks.limit_waits(Duration.from_ms(signal_after * 10 + 5), () => {
+      streams.attempt(exec.any_program("convert"), if by_lines { :by_lines(".") } else { :at_once })
+    })
+  }
+
+  is_in_time = reader_delay <= signal_after + 500
+  expect streams.sent.is_whole == is_in_time and io.read("output") == Stdout.out
+  expect Stdout.out == if is_in_time { "a\n".bytes } else { [] }
 }
 
 test "an attempt's orphans are killed unless it succeeds" {
