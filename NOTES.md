@@ -83,8 +83,9 @@
   using DIR, even if that run had forwarded nothing.
 - After a stopping signal, a run with DIR has 10 more minutes to sync it. A second Ctrl-C still ends
   it at once.
-- Output is added to `DIR/output` once it has been written. A write that a signal interrupts counts
-  as cut short, even if a stalled reader had taken none of it.
+- Output is added to `DIR/output` once it has been written. In a run with DIR, a write that's under way
+  gets 5 seconds after a stopping signal, and the filter is stopped after that. One that doesn't
+  finish counts as cut short, even if a stalled reader has taken none of it.
 - A kept file stops at the last piece that fitted the limit, so it may be up to 64 KiB short of it.
   With `--lines`, a piece of output also has up to 1 MiB that was held back.
 - A kept file whose size changes during a run gets a warning, at the next write to it or when the
@@ -96,7 +97,7 @@
   a difference in an unfinished line is a mismatch, even if the attempt then crashes.
 - A line that's held back only counts toward the limit once it's forwarded.
 - A line of over 1 MiB goes out in several writes. After a signal, the rest of them get 5 seconds,
-  and then it counts as cut short.
+  with or without DIR, and then it counts as cut short.
 - With `--lines`, a signal that comes once an attempt has succeeded and its last line has begun to go
   out doesn't change the exit code, unless it cuts that write short. SIGKILL and the other signals
   that end repipe at once still do.

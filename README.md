@@ -94,6 +94,8 @@ another run is using it, its files already pass the limit, or either one's size 
 edits to the files aren't noticed.** It's also refused if the last run there was cut off before it
 could sync, as by SIGKILL, a second Ctrl-C or a power cut.
 
+- After a stopping signal, a write that's waiting for its reader gets 5 seconds. If it finishes, it
+  counts as forwarded. Otherwise it's cut short, and DIR isn't resumable.
 - If either file is cut short during a run, repipe warns, the stream goes on and the attempt may
   still succeed. But a crash isn't retried, DIR isn't resumable, and a cut input is partial. A cut
   that comes once a replay is starting may end the run with 125.
@@ -221,6 +223,8 @@ failed check ends repipe with 101.
   line, the limit and that a resume isn't refused without reason. A simulation tries kills, power
   cuts and disk faults in each run of a series. Saving the rest, each refusal, resumes at the same
   time, and signals that come while a run streams, saves or removes DIR have their own tests.
+- **The 5 seconds for a kept run's write.** Generated timings are tried in a simulation, and
+  test/slow_readers.sh tries real readers that wake on each side of that time.
 - **Cut files (rule 15).** Each file is cut to each length after each piece of a short stream, and
   test/cuts.sh cuts the input at random moments of a busy one.
 - **Long lines, and signals with `--lines`.** test/lines.sh tries lines on each side of 1 MiB, a disk

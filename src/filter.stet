@@ -181,7 +181,7 @@ pub fn Filter.wait_for_crash(self) -> Bool {
 // Releases a filter that has ended, and returns how many bytes it left unread.
 pub fn Filter.finish(take self) -> Int {
   Exec.defer_reaping(@child, false)
-  _ = as_cleanup(() => exec.wait_for_end(@child))
+  _ = tasks.uncanceled(forever, () => exec.wait_for_end(@child))
   @count_unread()
 }
 

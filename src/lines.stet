@@ -2,13 +2,11 @@
 import io
 import ./log
 import ./output { Mismatch, OutputError }
+import ./overtime
 import ./scratch { ScratchFile }
 import ./spool { Spool }
 
 const max_piece_bytes = 64 * 1024
-
-// How long a line that has begun to go out may go on after a signal, as `as_cleanup` allows.
-pub const time_to_finish = 5s
 
 // A line has no limit, so one that's too long for memory waits in a file in `folder`.
 pub type Mode = at_once | by_lines(folder: Path)
@@ -95,7 +93,8 @@ pub fn Gate.pass(edit self, edit sent: Spool, piece: [u8]) {
   claim if fails Mismatch(_) { output.forward failed Mismatch(_) }
 
   @bytes_taken += piece.size
-  :by_lines(folder) = copy @mode else return output.forward(edit sent, piece)
+  :by_lines(folder) =
+    copy @mode else return overtime.run(sent.file.is_kept, () => output.forward(edit sent, piece))
 
   // Bytes that have already gone out are never held, so a mismatch is found even in half a line.
   repeated = min(piece.size, sent.backlog())
@@ -159,15 +158,12 @@ pub fn Gate.release(edit self, edit sent: Spool, ending: [u8]) {
   claim if fails Mismatch(_) { output.forward failed Mismatch(_) }
 
   @in_memory.extend(ending)
-  if @file is some(file) {
-    // A signal among these writes would leave half a line, so they get time to finish.
-    as_cleanup(() => {
-      forward_file(edit sent, file, @bytes_on_disk)
-      output.forward(edit sent, @in_memory)
-    })
-  } else {
+
+  // A signal would spoil a kept output, or leave half of a line that takes several writes.
+  overtime.run(sent.file.is_kept or @file is not none, () => {
+    if @file is some(file) { forward_file(edit sent, file, @bytes_on_disk) }
     output.forward(edit sent, @in_memory)
-  }
+  })
 
   @file = none
   @bytes_on_disk = 0

@@ -16,6 +16,7 @@ import ./lines { Mode }
 import ./log
 import ./orphans
 import ./output
+import ./overtime
 import ./report
 import ./retry
 import ./scratch { ScratchFile }
@@ -257,7 +258,7 @@ fn main() -> u8 {
 
   is_kept = options.keep is not none or options.resume is not none
   var time_to_stop = if is_kept { shutdown_time + sync_time } else { shutdown_time }
-  if options.lines { time_to_stop += lines.time_to_finish }
+  if options.lines { time_to_stop += overtime.allowed }
 
   (exit_code, received) = sockets.until_signal(stop_signals, time_to_stop, () => {
     log.deliver_during(() => orphans.reap_during(() => {

@@ -40,7 +40,9 @@ pub fn reap_during<R: Owned>(work: fn() -> R) -> R {
 fn reap() {
   for pid in exited() {
     // If the wait were canceled, dropping the orphan would kill its group.
-    if Exec.take_adopted(pid) is :ok(orphan) { _ = as_cleanup(() => exec.wait_for_end(orphan)) }
+    if Exec.take_adopted(pid) is :ok(orphan) {
+      _ = tasks.uncanceled(forever, () => exec.wait_for_end(orphan))
+    }
   }
 }
 

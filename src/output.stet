@@ -1,5 +1,6 @@
 // Joins the attempts' outputs into one stream. The spool holds what has gone downstream.
 import io
+import system
 import ./scratch { ScratchFile }
 import ./spool { Spool }
 
@@ -16,14 +17,14 @@ pub fn forward(edit sent: Spool, piece: [u8]) {
   spec overlap = min(piece.size, earlier.size - start)
 
   // Only the bytes beyond everything that was forwarded before go out, and all of those do.
-  claim before io.write_stdout(bytes) { bytes == piece[overlap..] }
-  claim io.write_stdout.calls.size <= 1
+  claim before write(bytes, _) { bytes == piece[overlap..] }
+  claim write.calls.size <= 1
   claim if succeeds { io.printed() == piece[overlap..] }
   claim if succeeds { sent.stream == earlier + piece[overlap..] }
   claim if succeeds { sent.position == start + piece.size }
 
   // Only what has gone out is saved, and after a failed write the spool never passes for whole.
-  claim before ScratchFile.append(_, _, bytes) { io.write_stdout(bytes) returned _ }
+  claim before ScratchFile.append(_, _, bytes) { write(bytes, _) returned _ }
   claim if sent.is_whole {
     io.printed() is some(printed) and sent.stream == earlier + printed and old sent.is_whole
   }
@@ -32,7 +33,7 @@ pub fn forward(edit sent: Spool, piece: [u8]) {
   claim if succeeds and scratch.reads_back() { sent.stream[start..sent.position] == piece }
 
   // A mismatch names the first byte that differs, and forwards nothing.
-  claim if fails Mismatch(_) { io.write_stdout never called }
+  claim if fails Mismatch(_) { write never called }
   claim if fails Mismatch(mismatch) and scratch.reads_back() {
     mismatch is :differs(offset)
       and start <= offset < start + overlap
@@ -42,11 +43,11 @@ pub fn forward(edit sent: Spool, piece: [u8]) {
 
   // Only a failed write leaves it unknown what went out, and new bytes can fail in no other way.
   claim if fails and not fails OutputError(:lost(_)) {
-    overlap > 0 and io.write_stdout never called and sent.stream == earlier
+    overlap > 0 and write never called and sent.stream == earlier
   }
 
   // Passing the spool limit is no reason to fail.
-  claim if fails OutputError(_) { io.write_stdout failed _ or Spool.replay failed _ }
+  claim if fails OutputError(_) { write failed _ or Spool.replay failed _ }
 
   repeated = min(piece.size, sent.backlog())
   if repeated > 0 {
@@ -58,13 +59,35 @@ pub fn forward(edit sent: Spool, piece: [u8]) {
   }
 
   if repeated < piece.size {
-    io.write_stdout(piece[repeated..]) catch e {
+    write(piece[repeated..], sent.file.is_kept) catch e {
       sent.extend_unsaved(piece[repeated..])  // Any part of it may have gone out.
       fail OutputError.lost(e)
     }
 
     sent.extend(piece[repeated..])
   }
+}
+
+// `io.write_stdout` gives a write that has begun 2 more seconds after a cancel. A kept run's cancel
+// only comes when its overtime is up, so that gets no more.
+fn write(bytes: [u8], is_kept: Bool) {
+  claim if succeeds { io.printed() == bytes }
+  claim before Stdout.write_unbuffered(data, _) { data == bytes }
+  claim Stdout.write_unbuffered.calls.size <= 1
+  claim if fails {
+    Stdout.write_unbuffered called and not Stdout.write_unbuffered returned :done
+  }
+
+  if not is_kept { return io.write_stdout(bytes) }
+
+  reason: system.FsError = match Stdout.write_unbuffered(bytes, 0) {
+    :done => return
+    :failed(cause) => cause
+    :torn(_) | :canceled | :timed_out => :canceled
+    :malformed => :other
+  }
+
+  fail io.Error { path: "standard output", reason }
 }
 
 // An attempt that succeeds has to have repeated all that was forwarded.
