@@ -39,6 +39,37 @@ test "wherever a line is held, it goes out as soon as it's complete" (
   expect Stdout.out == all and gate.bytes_taken == all.size
 }
 
+type Step = arrives(Few) | writes(List<Letter>)
+type Limit = Int where 0 <= it <= 20
+
+test "the spool and a held line never need more of the disk than the limit, and lose nothing" (
+  steps: List<Step>,
+  max_in_memory: Few,
+  limit: Limit,
+) {
+  var received = Spool.create("."), sent = Spool.create(".")
+  var gate = Gate.new(:by_lines("."), max_in_memory), all = List<u8>()
+  Disk.free_bytes = limit
+  with Budget = Allowance.new(limit) {
+    for step in steps {
+      match step {
+        :arrives(count) => received.extend("i".repeat(count))
+        :writes(piece) => {
+          bytes = piece.map(letter => letter.byte)
+          gate.pass(edit sent, bytes)
+          all.extend(bytes)
+        }
+      }
+
+      expect gate.in_memory.size <= max_in_memory
+    }
+
+    gate.release(edit sent, [])
+  }
+
+  expect Stdout.out == all and Disk.write_at.calls.all(call => call.result is :done)
+}
+
 test "a line on the disk has no name, and doesn't count toward the limit" {
   var sent = Spool.create("."), gate = Gate.new(:by_lines("."), 2)
   gate.pass(edit sent, "a".repeat(200))

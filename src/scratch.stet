@@ -4,6 +4,7 @@ import file_changes
 import io
 import system
 import unix { FileControl }
+import ./budget { Budget }
 
 // The file begins with `contents`. A write that failed may have left more after that.
 // Others can cut a kept file short, so that's written through `appender`, which only adds to its
@@ -90,6 +91,10 @@ pub fn ScratchFile.append(edit self, end: Size, bytes: [u8]) {
   }
 
   claim FileControl.append.calls.size <= 1
+
+  // Every byte that goes to the disk has been counted toward the limit.
+  claim before io.File.write_at(_, _, data) { Budget.reserve(count: data.size) returned true }
+  claim before FileControl.append(_, data) { Budget.reserve(count: data.size) returned true }
 
   // A write at an offset would fill a cut with zeros, and give the file the right size again.
   claim if @is_kept { io.File.write_at never called }

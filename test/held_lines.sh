@@ -34,3 +34,57 @@ repipe --lines -l 4M sh -c 'echo a; head -c 3M /dev/zero; exit 7' < /dev/null > 
 expect_code 7
 echo a | cmp - out
 expect_line "attempt 3: read 0 bytes, wrote 3145730 (0 new): exited with 7"
+
+# Whatever else is on the disk, and however the lines fall, the total stays within the limit.
+for spool in "-d ." "--keep job"; do
+  for limit in 0 1500000 3000000 5000000 9000000; do
+    zeros 1M | repipe --lines $spool -l $limit -n 2 sh -c '
+      cat > /dev/null
+      for line in 1 2; do
+        for part in 1 2 3 4; do head -c 700000 /dev/zero; . ./measure; done
+        echo
+      done
+      exit 7' | cmp - <(zeros 2800000; echo; zeros 2800000; echo)
+    expect_code 7
+    expect_within $limit
+    rm -rf job
+  done
+done
+
+# Each of these ends in a line that's only held back if freed room can be used again.
+expect_dropped() {
+  expect_code 7
+  ! grep unfinished err || fail "a line wasn't held back"
+  [ "$(wc -c < out)" = "$1" ] || fail "$(wc -c < out) bytes came out"
+}
+
+crash='head -c 3900000 /dev/zero; exit 7'
+
+# The room of lines that have gone.
+repipe --lines -l 4M sh -c "for n in 1 2 3; do head -c 3M /dev/zero; echo; done; $crash" \
+  < /dev/null > out
+expect_dropped $((3 * (3 << 20) + 3))
+
+# That of the output, once the input has passed the limit.
+{ until [ -e written ]; do sleep 0.05; done; zeros 3M; } \
+  | repipe --lines -l 4M sh -c "yes | head -c 3M; : > written; cat > /dev/null; $crash" > out
+expect_dropped $((3 << 20))
+
+# That of the input, once the output has: whether the input has ended, is unread or is silent.
+passes="head -c 3M > /dev/null; yes | head -c 2M; $crash"
+for size in 3M 1G; do
+  zeros $size | repipe --lines -l 4M sh -c "$passes" > out
+  expect_dropped $((2 << 20))
+done
+
+mkfifo silent
+exec 8<> silent
+zeros 3M > silent &
+repipe --lines -l 4M sh -c "$passes" < silent > out
+expect_dropped $((2 << 20))
+
+# A dropped line's room, for the rest of the input.
+{ timeout 30 sh -c 'until grep -q "saving the rest" err; do sleep 0.05; done'; zeros 3M; } \
+  | repipe --lines --keep job -l 4M -n 1 sh -c "$crash" > out
+expect_dropped 0
+expect_line "kept job: input $((3 << 20)) bytes (whole), output 0 bytes: resumable"
