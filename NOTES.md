@@ -1,10 +1,7 @@
 # Notes
 
 ## Open questions
-- **What should `--lines` do with a line of over 1 MiB if the disk won't hold it?** It can't stay in
-  memory (rule 7), and a full disk doesn't interrupt the stream (rule 4). So repipe warns, and forwards
-  what it has of that line, although the ticket makes no such exception to rule 13. The other choice
-  is to end the run with 125, which would lose a stream that might have gone through.
+None.
 
 ## Rules that must always hold
 1. Every attempt gets the same input bytes in the same order, from the first byte.
@@ -27,14 +24,16 @@
 12. Each kept file is always the start of its stream, with no gap, unless someone else changes it.
     repipe never changes or removes a saved byte, except when a `--keep` run exits with 0.
 13. With `--lines`, a run that fails has forwarded nothing, or ends what it forwarded with a newline,
-    unless a write to standard output failed or was cut short, or the disk failed to hold a line of
-    over 1 MiB and give it back.
+    unless a write to standard output failed or was cut short, or a line of over 1 MiB couldn't be
+    held, for any reason, or read back.
 14. If the first attempt succeeds, the output is the same with `--lines` as without it.
 15. No attempt or resume gets other bytes because a kept file was cut short.
 16. Stopping the filter and saving DIR never depend on anyone reading standard error.
+17. repipe never has more of the stream on disk than the limit allows.
 
 ## Other rules
-- The spool limit counts input and output together.
+- The spool limit counts input, output and the part of a held line that's on the disk together.
+  Whichever needs room that isn't there is refused, so a held line can cost the retries.
 - Any exit code but 0 is a crash, and so is death by a signal.
 - The producer is held until the attempt ends, since a retry may need the rest. The consumer only
   sees the output end when the run does.
@@ -95,7 +94,10 @@
 - If DIR can't be synced, repipe says why, and calls it not resumable.
 - `--lines` only holds back new bytes. Those that repeat forwarded ones are compared as they come, so
   a difference in an unfinished line is a mismatch, even if the attempt then crashes.
-- A line that's held back only counts toward the limit once it's forwarded.
+- Once retries are lost, a spool that isn't in DIR leaves its room to held lines, as soon as the
+  attempt has replayed it. Kept files keep their room, even if someone cuts them.
+- After a line has been forwarded unfinished, the rest of it is held back like a new line. The warning
+  comes once in each attempt.
 - A line of over 1 MiB goes out in several writes. After a signal, the rest of them get 5 seconds,
   with or without DIR, and then it counts as cut short.
 - With `--lines`, a signal that comes once an attempt has succeeded and its last line has begun to go

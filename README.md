@@ -30,7 +30,7 @@ stopping signal, messages that nobody takes within 5 seconds may be lost.
 | Option | Meaning |
 |-|-|
 | `-n`, `--attempts N` | How many times to run the filter, at most. The default is 3. |
-| `-l`, `--spool-limit SIZE` | The most input and output to keep, together, as in `500M`. The default is `1G`, which is 2^30 bytes. Past it the stream goes on, but retries are refused. |
+| `-l`, `--spool-limit SIZE` | The most of the stream to have on disk, as in `500M`: input, output and a held line together. The default is `1G`, which is 2^30 bytes. Past it the stream goes on, but retries are refused. |
 | `-d`, `--spool-dir DIR` | Where to keep the spool. The default is `$TMPDIR`, or /tmp. Its files have no names, so they vanish when repipe ends. |
 | `--keep DIR` | Makes DIR for the spool, and leaves the stream there if the run fails. See below. |
 | `--resume DIR` | Goes on with the stream that was kept in DIR. Give only one of `-d`, `--keep` and `--resume`. |
@@ -58,12 +58,14 @@ unfinished last line is forwarded as it is. Otherwise that line is dropped: it c
 not in `new`, it isn't left in `DIR/output`, and the next attempt needn't repeat it. A resume may add
 the option or leave it out, but half a line that an earlier run did forward has to be repeated.
 
-A line may be of any length. One of over 1 MiB waits in a file with no name in the spool's folder, or
-in DIR. **The limit doesn't cover that file,** so it takes as much of the disk as the line needs.
+Up to 1 MiB of a line waits in memory, and isn't counted. A longer one waits in a file with no name in
+the spool's folder, or in DIR, and shares the limit with the spool. It counts twice while it's being
+forwarded, and its room is free again once it has gone or been dropped.
 
-A failed run can still end in half a line if a write to standard output fails or is cut short, or if
-the disk fails under such a long line. If the disk won't take the line, repipe warns and forwards it
-unfinished, so that the stream goes on. If it won't give it back, the run ends with 125.
+**A line of over 1 MiB that can't be held is forwarded unfinished, with a warning,** so that the
+stream goes on. That happens if it doesn't fit the limit, the disk refuses it, or the folder has been
+moved or removed. A failed run can then end in half a line. So it can if a write to standard output
+fails or is cut short, or if the disk won't give a line back, which ends the run with 125.
 
 ## Keeping a failed run
 If the filter always dies at the same place, keep the stream, and go on once it's fixed:
@@ -154,8 +156,8 @@ runs.
   standard output, apart from `--help`.
 - **Whole lines (rule 13).** With `--lines`, a run that fails has printed nothing, or ended with a
   newline. There are two exceptions: a write to standard output failed or was cut short, or the file
-  for a line of over 1 MiB couldn't be made, written or read back. That file can fail if the disk is
-  full, or if the spool's folder is moved or removed during the run.
+  for a line of over 1 MiB couldn't be made, written or read back. That file can fail if the limit is
+  reached, the disk is full, or the spool's folder is moved or removed during the run.
 - **No line is delayed.** Every complete line that repipe has read is forwarded before it reads more,
   so `--lines` only holds back, or drops, what follows the last newline.
 - **Mismatches (rule 3).** A mismatch names the first byte that differs, or where the attempt's
@@ -168,9 +170,11 @@ runs.
   name. That check itself is only tested.
 - **A failed input.** No attempt starts after it, and it never hides a success or a mismatch. It
   loses none of the output that's counted as forwarded, unless standard output failed too.
-- **The limit (rule 4).** No more is spooled than the limit allows, apart from a line that
-  `--lines` is holding back. Every byte is saved until the limit or the disk refuses one, a kept
-  file's size is in doubt, or a write to standard output fails. A refused byte doesn't make the run fail, but no attempt starts after it.
+- **The limit (rules 4 and 17).** Every write to a spool or a held line's file is counted first, and
+  the count never passes the limit. It only goes down when a file has been emptied, by what that file
+  took. Every byte is saved until the limit or the disk refuses one, a kept file's size is in doubt,
+  or a write to standard output fails. A refused byte doesn't make the run fail, but no attempt
+  starts after it.
 - **Success (rules 5 and 14).** A run only exits with 0 if its last attempt did, that attempt's
   output was read to its end, and the whole run printed exactly that output. A resume printed exactly
   the part that follows `DIR/output`. So a run that exits with 0 prints the same with `--lines` as
@@ -229,6 +233,8 @@ failed check ends repipe with 101.
   test/cuts.sh cuts the input at random moments of a busy one.
 - **Long lines, and signals with `--lines`.** test/lines.sh tries lines on each side of 1 MiB, a disk
   that refuses one, and a signal that comes while one is going out or after a success.
+- **Freed room.** That a line which fits is held, and can use the room of an earlier line or of a
+  spool that was given up, is tried by test/held_lines.sh. It also measures the real files.
 - **The count of bytes read.** A simulated filter takes all that it's offered, so only the scripts
   in test/ check that unread bytes are left out.
 - **Finishing after a failed input.** That the filter gets to convert what had arrived is tried with

@@ -136,6 +136,7 @@ pub fn Streams.attempt(edit self, command: exec.Command, mode: lines.Mode = :at_
     )
   }
 
+  gate.drop_line()
   outcome: Outcome = match relayed {
     :ended(:exited(0)) | :mismatch(_) | :output_failed(_) => relayed
     else => if @feeder.error is some(e) { :input_failed(e) } else { relayed }
@@ -276,8 +277,10 @@ fn Feeder.run(edit self, running: Filter) {
     }
   }
 
-  _ = running.wait_for_crash()
-  _ = tasks.sleep(forever)
+  @input.idle_during(() => {
+    _ = running.wait_for_crash()
+    _ = tasks.sleep(forever)
+  })
 }
 
 // Input is read only as fast as the filter takes it.
@@ -304,7 +307,7 @@ fn Feeder.feed(edit self, running: Filter) {
       @input.spool.stream[..@input.spool.position] == input.given_so_far()
     }
 
-    count = running.write(piece)
+    count = @input.idle_during(() => running.write(piece))
     @bytes_fed += count
     if count < piece.size { fail InputError.canceled }
   }

@@ -34,6 +34,8 @@ pub fn Input.rewind(edit self) {
 
 pub fn Input.check_size(edit self) { @spool.check_size() }
 
+pub fn Input.idle_during<R: Owned>(edit self, wait: fn() -> R) -> R { @spool.idle_during(wait) }
+
 // All the input that has been handed out so far.
 pub spec fn given_so_far() -> [u8] {
   Input.next.calls.flat_map(call => if call.result is some(some(piece)) { piece } else { [] })
@@ -71,7 +73,7 @@ pub fn Input.next(edit self) -> List<u8>? {
   }
 
   if @has_ended { return none }
-  match Stdin.read(max_piece_bytes) {
+  match @spool.idle_during(() => Stdin.read(max_piece_bytes)) {
     :ok(piece) => {
       @spool.extend(piece)
       piece

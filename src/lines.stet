@@ -3,15 +3,15 @@ import io
 import ./log
 import ./output { Mismatch, OutputError }
 import ./overtime
-import ./scratch { ScratchFile }
+import ./scratch { AppendError, ScratchFile }
 import ./spool { Spool }
 
 const max_piece_bytes = 64 * 1024
 
-// A line has no limit, so one that's too long for memory waits in a file in `folder`.
+// A line that's too long for memory waits in a file in `folder`.
 pub type Mode = at_once | by_lines(folder: Path)
 
-// One attempt's output passes through a gate. What it still holds at the end is dropped with it.
+// One attempt's output passes through a gate. What it still holds at the end is dropped.
 pub type Gate {
   pub readonly mode: Mode,
   max_in_memory: Size,
@@ -23,6 +23,7 @@ pub type Gate {
   pub readonly bytes_taken: Int = 0,
 }
   claim @bytes_on_disk == if @file is some(file) { file.contents.size } else { 0 }
+  claim if @file is some(file) { not file.is_kept }
   claim every method { identical(@mode, old @mode) }
 
 pub spec fn Gate.held(self) -> [u8] {
@@ -39,7 +40,7 @@ pub spec fn adds_whole_lines(earlier: [u8], later: [u8]) -> Bool {
   later.size == earlier.size or later.size > 0 and later[later.size - 1] == '\n'
 }
 
-// Whether --lines is on, and the disk hasn't refused a long line.
+// Whether --lines is on, and neither the limit nor the disk has refused a long line.
 pub spec fn are_held_back(mode: Mode) -> Bool {
   mode is :by_lines(_) and Gate.move_to_disk never failed
 }
@@ -104,10 +105,16 @@ pub fn Gate.pass(edit self, edit sent: Spool, piece: [u8]) {
   @in_memory.extend(piece[ready..])
   if @in_memory.size <= @max_in_memory { return }
 
-  // A full disk mustn't end the stream, or make memory grow with it.
+  // Neither the limit nor a full disk may end the stream, or make memory grow with it.
+  sent.free_if_given_up()
   @move_to_disk(folder) catch e {
+    reason = match e {
+      :over_limit => "it doesn't fit the spool limit"
+      :failed(error) => "{error.reason}"
+    }
+
     if not @has_warned {
-      log.say("can't hold back a long line ({e.reason}): forwarding it unfinished")
+      log.say("can't hold back a long line ({reason}): forwarding it unfinished")
     }
 
     @has_warned = true
@@ -115,12 +122,14 @@ pub fn Gate.pass(edit self, edit sent: Spool, piece: [u8]) {
   }
 }
 
-// The file is no part of the spool, so the limit neither counts nor refuses it.
 fn Gate.move_to_disk(edit self, folder: Path) {
   claim @held() == (old self).held()
   claim if fails { ScratchFile.create failed _ or ScratchFile.append failed _ }
 
-  if @file is none { @file = ScratchFile.create(folder) }
+  if @file is none {
+    @file = ScratchFile.create(folder) catch e { fail AppendError.failed(e) }
+  }
+
   edit file = @file else panic("the file has been made")
   file.append(@bytes_on_disk, @in_memory)
   @bytes_on_disk += @in_memory.size
@@ -165,6 +174,14 @@ pub fn Gate.release(edit self, edit sent: Spool, ending: [u8]) {
     output.forward(edit sent, @in_memory)
   })
 
+  @drop_line()
+}
+
+// Forgets what's held, and gives back its room on the disk.
+pub fn Gate.drop_line(edit self) {
+  claim @held().is_empty()
+
+  if edit @file is some(file) { file.clear() }
   @file = none
   @bytes_on_disk = 0
   @in_memory.clear()

@@ -21,7 +21,7 @@ type Few = Int where 0 <= it <= 5
 test "wherever a line is held, it goes out as soon as it's complete" (
   pieces: List<List<Letter>>,
   max_in_memory: Few,
-) {
+) with Budget = Allowance.new(1 << 30) {
   var sent = Spool.create("."), gate = Gate.new(:by_lines("."), max_in_memory)
   var complete = List<u8>(), all = List<u8>()
   for piece in pieces {
@@ -70,10 +70,12 @@ test "the spool and a held line never need more of the disk than the limit, and 
   expect Stdout.out == all and Disk.write_at.calls.all(call => call.result is :done)
 }
 
-test "a line on the disk has no name, and doesn't count toward the limit" {
+test "a line on the disk has no name, and counts toward the limit until it's dropped" {
   var sent = Spool.create("."), gate = Gate.new(:by_lines("."), 2)
-  gate.pass(edit sent, "a".repeat(200))
-  expect Stdout.out.is_empty() and io.list_names(".").is_empty() and Budget.reserve(100)
+  gate.pass(edit sent, "a".repeat(100))
+  expect Stdout.out.is_empty() and io.list_names(".").is_empty() and not Budget.reserve(1)
+  gate.drop_line()
+  expect Budget.reserve(100)
 }
 
 test "a line that the disk refuses goes out unfinished, and later ones are held as usual" {

@@ -39,8 +39,9 @@ claim never uses files except [
 
 claim never uses KeptFolder.remove except [run_and_keep]
 
-// Only spooling counts toward the limit.
-claim never uses Budget.reserve except [Spool.extend]
+// Only what's on the disk counts toward the limit, and only a spool can end the spooling.
+claim never uses Budget.reserve except [ScratchFile.append]
+claim never uses Budget.release except [ScratchFile.clear]
 claim never uses Budget.close except [Spool.extend]
 
 // Apart from the text of --help, no byte comes in or goes out without going through its spool.
@@ -104,6 +105,12 @@ const sync_time = 10m
 // The filter, how often to try it, how much may be spooled for it, and how its output goes on.
 data Job { command: exec.Command, program: Text, attempts: retry.Attempts, limit: Size, mode: Mode }
 
+fn Job.allowance(self, used: Size = 0) -> Allowance {
+  proved require used <= @limit
+
+  Allowance.new(@limit, used, @mode is :by_lines(_))
+}
+
 // With --lines a success may leave no newline at the end, so a signal mustn't make it a failure.
 fn Job.is_success_final(self) -> Bool { @mode is :by_lines(_) }
 
@@ -155,7 +162,7 @@ fn run_unnamed(job: Job, folder: Path) -> u8 {
     return report.own_failure_code
   }
 
-  with Budget = Allowance.new(job.limit) { run(job, edit streams) }
+  with Budget = job.allowance() { run(job, edit streams) }
 }
 
 fn run_and_keep(job: Job, path: Path) -> u8 {
@@ -176,7 +183,7 @@ fn run_and_keep(job: Job, path: Path) -> u8 {
     return report.own_failure_code
   }
 
-  with Budget = Allowance.new(job.limit) {
+  with Budget = job.allowance() {
     exit_code = run(job, edit streams)
     if exit_code == 0 and (job.is_success_final() or not tasks.is_canceled()) {
       folder.remove()
@@ -209,7 +216,7 @@ fn resume(job: Job, path: Path) -> u8 {
     return report.own_failure_code
   }
 
-  exit_code = with Budget = Allowance.new(job.limit, streams.size()) { run(job, edit streams) }
+  exit_code = with Budget = job.allowance(streams.size()) { run(job, edit streams) }
   folder.close(streams)
   exit_code
 }

@@ -1,25 +1,32 @@
-// A spool's file, with a record for proofs of what has been written to it. Each method claims the
-// calls that it makes on the real file, so the record can't say more than was done.
+// The file of a spool or a held line, with a record for proofs of what has been written to it. Each
+// method claims the calls that it makes on the real file, so the record can't say more than was
+// done.
 import file_changes
 import io
 import system
 import unix { FileControl }
 import ./budget { Budget }
 
-// The file begins with `contents`. A write that failed may have left more after that.
+// The file begins with `contents`. A write that failed may have left more after that, but no
+// more than it has `reserved` of the budget.
+//
 // Others can cut a kept file short, so that's written through `appender`, which only adds to its
 // end. A cut then shows in its size for good, and never turns into zeros.
 pub type ScratchFile {
   pub readonly on_disk: io.File,
   pub readonly is_kept: Bool = false,
   appender: system.OpenFile? = none,
+  pub readonly reserved: Size = 0,
   pub readonly contents: ProofOnly<List<u8>> = proof_only([]),
 }
   claim @is_kept == (@appender is not none)
+  claim @contents.size <= @reserved
   claim every method except [append] { (old @contents).starts_with(@contents) }
   claim every method {
     identical(@on_disk, old @on_disk) and @is_kept == old @is_kept
   }
+
+pub type AppendError = over_limit | failed(io.Error)
 
 // What the proofs assume of the disk: each read so far returned the bytes that were written there.
 pub spec fn reads_back() -> Bool {
@@ -53,7 +60,7 @@ pub fn ScratchFile.keep(
   }
 
   spec zeros = range_list(0, size).map(_ => u8(0))
-  ScratchFile { on_disk, is_kept: true, appender, contents: proof_only(zeros) }
+  ScratchFile { on_disk, is_kept: true, appender, reserved: size, contents: proof_only(zeros) }
 }
 
 pub fn ScratchFile.read(self, at: Int, count: Int) -> List<u8> {
@@ -79,7 +86,9 @@ pub fn ScratchFile.append(edit self, end: Size, bytes: [u8]) {
   claim if succeeds {
     io.File.write_at returned _ or FileControl.append returned :done
   } else {
-    io.File.write_at failed _ or FileControl.append returned :failed(_)
+    Budget.reserve returned false
+      or io.File.write_at failed _
+      or FileControl.append returned :failed(_)
   }
 
   claim before io.File.write_at(file, at, data) {
@@ -92,7 +101,9 @@ pub fn ScratchFile.append(edit self, end: Size, bytes: [u8]) {
 
   claim FileControl.append.calls.size <= 1
 
-  // Every byte that goes to the disk has been counted toward the limit.
+  // Every byte that goes to the disk has been counted toward the limit, just once.
+  claim before Budget.reserve(count) { count == bytes.size and Budget.reserve never called }
+  claim @reserved == old @reserved + if Budget.reserve returned true { bytes.size } else { 0 }
   claim before io.File.write_at(_, _, data) { Budget.reserve(count: data.size) returned true }
   claim before FileControl.append(_, data) { Budget.reserve(count: data.size) returned true }
 
@@ -100,10 +111,15 @@ pub fn ScratchFile.append(edit self, end: Size, bytes: [u8]) {
   claim if @is_kept { io.File.write_at never called }
   claim never uses files except [io.File.write_at, FileControl.append]
 
+  if not Budget.reserve(bytes.size) { fail AppendError.over_limit }
+  @reserved += bytes.size
+
   if @appender is some(appender) {
-    if FileControl.append(appender, bytes) is :failed(reason) { fail @on_disk.error(reason) }
+    if FileControl.append(appender, bytes) is :failed(reason) {
+      fail AppendError.failed(@on_disk.error(reason))
+    }
   } else {
-    @on_disk.write_at(end, bytes)
+    @on_disk.write_at(end, bytes) catch e { fail AppendError.failed(e) }
   }
 
   @contents = proof_only(@contents + bytes)
@@ -114,6 +130,16 @@ pub fn ScratchFile.clear(edit self) {
   proved require not @is_kept
   claim @contents.is_empty()
 
-  @on_disk.resize(0) catch _ {}
+  // The budget gets back just what this file took, and only once that has left the disk.
+  claim before Budget.release(count) {
+    count == old @reserved and Budget.release never called and io.File.resize(size: 0) returned _
+  }
+
+  claim after io.File.resize(_, _) returned _ { Budget.release called }
+  claim @reserved == if Budget.release called { 0 } else { old @reserved }
+
   @contents = proof_only([])
+  @on_disk.resize(0) catch _ { return }
+  Budget.release(@reserved)
+  @reserved = 0
 }

@@ -1,5 +1,6 @@
 // A stream's bytes so far, kept in a file so that the next attempt can go through them again.
 import io
+import tasks
 import ./budget { Budget }
 import ./log
 import ./scratch { ScratchFile }
@@ -103,16 +104,17 @@ pub fn Spool.extend(edit self, bytes: [u8]) {
   claim succeeds and @stream == old @stream + bytes and @backlog() == 0
   claim @is_whole == (old @is_whole and ScratchFile.append returned _)
   claim before ScratchFile.append(_, at, data) {
-    at == old @size and data == bytes and Budget.reserve(count: bytes.size) returned true
+    at == old @size and data == bytes and Budget.is_open returned true
   }
 
   // It only gives up if the budget or the disk refuses, or the file has changed, and it charges for
   // the bytes just once.
   claim if old @is_whole and not @is_whole {
-    Budget.reserve returned false or ScratchFile.append failed _ or has_doubted_a_size(old @size)
+    Budget.is_open returned false or ScratchFile.append failed _ or has_doubted_a_size(old @size)
   }
 
-  claim before Budget.reserve(count) { count == bytes.size and Budget.reserve never called }
+  claim ScratchFile.append.calls.size <= 1
+  claim before Budget.close(_) { ScratchFile.append failed _ }
 
   @check_size()
   if @is_whole and not save(edit @file, @size, bytes) {
@@ -134,12 +136,42 @@ pub fn Spool.extend_unsaved(edit self, bytes: [u8]) {
   @extend(bytes)
 }
 
+// Once spooling has ended there's no retry, so a file that this attempt is done with can leave its
+// room to a held line.
+pub fn Spool.free_if_given_up(edit self) {
+  claim @stream == old @stream and @position == old @position
+  claim @is_whole == old @is_whole or old @is_whole and Budget.is_open returned false
+
+  if @is_whole and not @file.is_kept and @backlog() == 0 and not Budget.is_open() {
+    @is_whole = false
+    @file.clear()
+  }
+}
+
+// Runs a wait that may be long, and frees the file if it's given up meanwhile. That takes a task,
+// so it's only done if a line could use the room.
+pub fn Spool.idle_during<R: Owned>(edit self, wait: fn() -> R) -> R {
+  claim @stream == old @stream and @position == old @position
+
+  if not Budget.is_for_lines() or @file.is_kept or not @is_whole { return wait() }
+  tasks.cancel_when_with(edit self, wait, (edit spool) => {
+    budget.wait_until_closed()
+    spool.free_if_given_up()
+    _ = tasks.sleep(forever)
+  })
+}
+
 fn save(edit file: ScratchFile, end: Size, bytes: [u8]) -> Bool {
   proved require end == file.contents.size
 
-  if not Budget.reserve(bytes.size) { return false }
+  // After one refusal nothing more is spooled, since a spool with a gap is no use.
+  if not Budget.is_open() { return false }
   file.append(end, bytes) catch e {
-    Budget.close("can't write the spool ({e.reason})")
+    Budget.close(match e {
+      :over_limit => "the spool limit of {Budget.size()} bytes was passed"
+      :failed(error) => "can't write the spool ({error.reason})"
+    })
+
     return false
   }
 

@@ -64,10 +64,14 @@ repipe --lines --resume job cat >> out
 expect_code 0
 cmp out in
 
-# A dropped line doesn't use up the limit, so it doesn't cost the retry.
-repipe --lines -d . -l 10 sh -c 'mkdir once 2>&- && head -c 2900000 in && exit 1; echo a' \
-  < /dev/null > out
-expect_run 0 'a\n'
+# A dropped line doesn't use up the limit, so it doesn't cost the retry. It has to fit the limit,
+# unless it's short enough for memory.
+for sizes in "10 1048576" "2900000 2900000"; do
+  read -r limit line <<< "$sizes"
+  repipe --lines -d . -l $limit sh -c "mkdir once 2>&- && head -c $line in && exit 1; echo a" \
+    < /dev/null > out
+  expect_run 0 'a\n'
+done
 
 # A disk that won't hold a long line doesn't end the stream.
 (ulimit -f 100; repipe --lines -d . cat < in) | cmp - in

@@ -41,14 +41,16 @@ expect_small
 zeros 100M | repipe -d . sh -c "exec <&-; sleep 1; $measure"
 expect_small
 
-# A line that's held back, far past the limit, and is then dropped or forwarded.
-zeros 100M | repipe --lines -d . -l 1M -n 1 sh -c "cat; $measure; exit 1" | cmp - /dev/null
+# A line that's held back, and is then dropped or forwarded.
+zeros 100M | repipe --lines -d . -n 1 sh -c "cat; $measure; exit 1" | cmp - /dev/null
 expect_small 1
-zeros 100M | repipe --lines -d . -l 1M sh -c "cat; echo; head -c 200K /dev/zero; $measure" \
+zeros 100M | repipe --lines -d . sh -c "cat; echo; head -c 200K /dev/zero; $measure" \
   | cmp - <(zeros 100M; echo; zeros 200K)
 expect_small
 
-# One that the disk refuses.
+# One that the limit or the disk refuses.
+zeros 100M | repipe --lines -d . -l 1M sh -c "cat; $measure" | cmp - <(zeros 100M)
+expect_small
 (ulimit -f 100; zeros 100M | repipe --lines sh -c "cat; $measure") | cmp - <(zeros 100M)
 expect_small
 
