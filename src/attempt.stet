@@ -111,8 +111,13 @@ pub fn Streams.attempt(edit self, command: exec.Command, mode: lines.Mode = :at_
 
   claim if succeeds and result.outcome is not :ended(:exited(0)) { filter.has_been_killed() }
 
-  // Another attempt can only follow once each kept file has been found as long as its stream.
-  claim if succeeds and @can_replay() { @feeder.input.spool.is_measured() and @sent.is_measured() }
+  // Another attempt can only follow if each kept file was still as long as its stream at the end.
+  claim if succeeds and @can_replay() {
+    Filter.count_unread returned _
+      and after Filter.count_unread(_) returned _ {
+        @feeder.input.spool.is_measured() and @sent.is_measured()
+      }
+  }
 
   // An input that has ended is only replayed.
   claim if old @feeder.input.has_ended { @feeder.input.has_ended and Stdin.read never called }

@@ -7,6 +7,7 @@ import tasks
 import ./attempt { Streams }
 import ./input { Input }
 import ./log
+import ./scratch { ScratchFile }
 import ./spool { Spool }
 
 // A run that's killed leaves `in_use`, since it may have forwarded more than it saved.
@@ -61,7 +62,7 @@ pub fn create(path: Path) -> (KeptFolder, Streams) {
     io.Folder.create_new,
     io.File.lock,
     io.remove_tree,
-    Spool.keep,
+    ScratchFile.keep,
     write_state,
   ]
 
@@ -107,7 +108,7 @@ pub fn reopen(path: Path, limit: Size) -> (KeptFolder, Streams) {
     io.Folder.open_to_write,
     io.File.lock,
     io.File.sync,
-    Spool.keep,
+    ScratchFile.keep,
     write_state,
   ]
 

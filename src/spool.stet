@@ -115,6 +115,7 @@ pub fn Spool.extend(edit self, bytes: [u8]) {
 
   claim ScratchFile.append.calls.size <= 1
   claim before Budget.close(_) { ScratchFile.append failed _ }
+  claim after ScratchFile.append(_, _, _) failed _ { Budget.close called }
 
   @check_size()
   if @is_whole and not save(edit @file, @size, bytes) {
