@@ -76,8 +76,9 @@ None.
 - `--keep DIR` makes DIR before any input is read, and only a run that exits with 0 removes it, with
   all that's in it. If it can't be removed, repipe says so and still exits with 0.
 - A `--keep` run that fails saves the rest of the input once the filter is dead. It doesn't begin,
-  or say so, once the input has ended or failed, the limit or the disk has refused a byte, or a
-  stopping signal has come. The input is partial unless repipe has read its end.
+  or say so, once the input has ended or failed, the limit or the disk has refused a byte of the
+  spool, `DIR/input` has been cut, or a stopping signal has come. The input is partial unless repipe
+  has read its end.
 - `--resume DIR` is always refused after SIGKILL, a panic or a power cut that came while a run was
   using DIR, even if that run had forwarded nothing.
 - After a stopping signal, a run with DIR has 10 more minutes to sync it. A second Ctrl-C still ends
@@ -86,7 +87,8 @@ None.
   gets 5 seconds after a stopping signal, and the filter is stopped after that. One that doesn't
   finish counts as cut short, even if a stalled reader has taken none of it.
 - A kept file stops at the last piece that fitted the limit, so it may be up to 64 KiB short of it.
-  With `--lines`, a piece of output also has up to 1 MiB that was held back.
+  With `--lines`, a piece of output also has up to 1 MiB that was held back, and a held line may have
+  taken the room.
 - A kept file whose size changes during a run gets a warning, at the next write to it or when the
   attempt ends. Nothing more is added to it, though a piece that's being written just then lands
   after the cut. The other file is still saved, so a cut output doesn't end the saving of the input.

@@ -64,8 +64,9 @@ forwarded, and its room is free again once it has gone or been dropped.
 
 **A line of over 1 MiB that can't be held is forwarded unfinished, with a warning,** so that the
 stream goes on. That happens if it doesn't fit the limit, the disk refuses it, or the folder has been
-moved or removed. A failed run can then end in half a line. So it can if a write to standard output
-fails or is cut short, or if the disk won't give a line back, which ends the run with 125.
+moved or removed. A failed run can then end in half a line. That can also happen if a write to
+standard output fails or is cut short, or if the disk won't give a line back, which ends the run with
+125.
 
 ## Keeping a failed run
 If the filter always dies at the same place, keep the stream, and go on once it's fixed:
@@ -76,8 +77,8 @@ If the filter always dies at the same place, keep the stream, and go on once it'
 `--keep` makes DIR, which mustn't exist, for its owner alone. `DIR/input` has the bytes received,
 `DIR/output` the bytes forwarded, and `DIR/state` is repipe's own. A run that exits with 0 removes
 DIR and all that's in it. One that fails saves the rest of its input once the filter is dead, so it
-waits for the producer to finish. The limit, a full disk, a failed input or a stopping signal ends
-that. repipe then syncs DIR, and ends with:
+waits for the producer to finish. The limit, a full disk, a failed input, a cut `DIR/input` or a
+stopping signal ends that. repipe then syncs DIR, and ends with:
 
     repipe: kept job: input 6 bytes (whole), output 2 bytes: resumable
 
@@ -164,8 +165,8 @@ runs.
   output ended too soon. Nothing more is forwarded, and the exit code is 123.
 - **Retries (rule 4).** There are at most N attempts, and only a crash is followed by another. An
   attempt that's reported as a crash is always retried, unless the attempts have run out, a byte has
-  gone unsaved, an ARG names a descriptor, its processes can't be listed or repipe has been told to
-  stop.
+  gone unsaved, a kept file's size is in doubt, an ARG names a descriptor, its processes can't be
+  listed or repipe has been told to stop.
 - **Descriptors (rule 8).** A filter never runs twice if any ARG passes the check for a descriptor's
   name. That check itself is only tested.
 - **A failed input.** No attempt starts after it, and it never hides a success or a mismatch. It
@@ -192,8 +193,9 @@ runs.
   DIR is in use. It never reads standard input.
 - **Kept files (rule 12).** What has been saved in each is the start of its stream, and only grows.
   Once it's set up, DIR is only removed by a `--keep` run whose last attempt succeeded.
-- **Cut files (rule 15).** A kept file is only written by appending, so repipe can't fill a cut with
-  zeros. A retry only follows if both files had their streams' sizes when the last attempt ended.
+- **Cut files (rule 15).** DIR's input and output are only written by appending, so repipe can't fill
+  a cut with zeros. A retry only follows if both had their streams' sizes when the last attempt
+  ended.
 
 ### Where the proofs stop
 - They're about the calls that repipe makes. That pipes deliver their bytes, and that SIGKILL kills,
@@ -247,7 +249,8 @@ failed check ends repipe with 101.
   process that can't be killed is only simulated.
 - **An unread standard error (rule 16).** The compiler checks that messages go through one outbox.
   That this never holds up a stop or the saving of DIR, and loses or reorders nothing, is tried by
-  test/unread_errors.sh. If repipe has no descriptor to spare for it, messages block as prints do.
+  test/unread_errors.sh. If the system won't give repipe a second descriptor for standard error, its
+  messages block until they're taken.
 - **No deadlock (rule 7).** The scripts try slow readers, silent writers, filters that close their
   input, leftover processes, a spool that can't be written and a spool of 1 GiB.
 - **Memory (rule 7).** test/memory.sh fails if repipe's peak passes 16 MiB while it replays 100 MiB,
