@@ -28,7 +28,8 @@ None.
     held, for any reason, or read back.
 14. If the first attempt succeeds, the output is the same with `--lines` as without it.
 15. No attempt or resume gets other bytes because a kept file was cut short.
-16. Stopping the filter and saving DIR never depend on anyone reading standard error.
+16. Stopping the filter and saving DIR never depend on anyone reading standard error, unless the
+    system won't give repipe a second descriptor for it. Then each message blocks until it's taken.
 17. repipe never has more of the stream on disk than the limit allows.
 
 ## Other rules
