@@ -77,6 +77,10 @@ for size in 3M 1G; do
   expect_dropped $((2 << 20))
 done
 
+zeros 3M | repipe --lines -l 4M sh -c "cat > /dev/null; yes | head -c 2M; $crash" > out
+expect_dropped $((2 << 20))
+expect_line "retry refused: the spool doesn't hold the whole stream"
+
 mkfifo silent
 exec 8<> silent
 zeros 3M > silent &

@@ -13,6 +13,12 @@ expect_kept() {
 
 printf 'a\nb\nc\n' > abc
 
+# The spool can only be in one place.
+repipe --keep job -d . cat < abc > out
+expect_code 125
+expect_output ""
+grep -q "only one" err
+
 # A failed run, a wrong fix, a half fix and a right one.
 repipe --keep job -n 2 sh -c 'head -c 2; exit 7' < abc > out
 expect_code 7

@@ -6,6 +6,17 @@ set -eu
 head -c 3000000 /dev/urandom > in
 refused="retry refused: the spool doesn't hold the whole stream"
 
+# Input and output may fill the limit exactly, but one byte more costs the retry.
+crash_once='cat; if mkdir "$0" 2>&-; then exit 7; fi'
+printf 'a\nb\nc\n' > abc
+repipe -l 12 sh -c "$crash_once" fits < abc | cmp - abc
+expect_code 0
+expect_line "attempt 2: read 6 bytes, wrote 6 (0 new): succeeded"
+
+repipe -l 11 sh -c "$crash_once" passes < abc | cmp - abc
+expect_code 7
+expect_line "$refused"
+
 cat in | repipe -l 1M cat | cmp - in
 expect_code 0
 expect_line "the spool limit of 1048576 bytes was passed: streaming on without retries"

@@ -85,6 +85,13 @@ finish() {
   echo "$code" > code
 }
 
+# A signal drops an unfinished line.
+repipe --lines -d . sh -c 'printf "a\nb"; until [ -s half ]; do sleep 0.05; done; kill $PPID; sleep 5' \
+  < /dev/null > half
+expect_code 143
+echo a | cmp - half
+grep -q 'attempt 1: .*: interrupted$' err || fail "$(cat err)"
+
 # A signal that comes while a long line is going out lets it finish.
 mkfifo pipe
 "$PROGRAM" --lines -d . sh -c 'head -n 1 in; sleep 30' < /dev/null > pipe 2> err &

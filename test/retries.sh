@@ -47,6 +47,11 @@ repipe -n 2 ./flaky < in > out
 expect_code 137
 head -c 200000 in | cmp - out
 
+printf 'a\nb\nc\n' > abc
+repipe -n 2 sh -c 'cat; kill -9 $$' < abc | cmp - abc
+expect_code 137
+expect_line "giving up after 2 attempts"
+
 # The filter crashes while the reader is stalled, with output still in its pipe.
 plan 100000 2000000
 cat in | repipe ./flaky | { sleep 1; dd bs=1000 status=none; } | cmp - in
@@ -67,6 +72,20 @@ expect_code 0
 # A filter that closes its input and crashes later loses none of it.
 cat in | repipe sh -c 'if mkdir early 2>&-; then head -c 9; exec <&-; sleep 0.3; exit 1; fi; cat' \
   | cmp - in
+
+repipe sh -c 'if mkdir once 2>&-; then head -c 2; exec <&-; sleep 0.3; exit 7; fi; cat' < abc \
+  | cmp - abc
+expect_code 0
+expect_line "attempt 2: read 6 bytes, wrote 6 (4 new): succeeded"
+
+# A success has to cover the longest earlier output, and not just the latest.
+repipe sh -c '
+  if mkdir one 2>&-; then head -c 4; exit 7; fi
+  if mkdir two 2>&-; then head -c 1; exit 7; fi
+  head -c 3' < abc > out
+expect_code 123
+printf 'a\nb\n' | cmp - out
+grep -q 'attempt 3: read 3 bytes, wrote 3 (0 new): mismatch at output offset 3:' err
 
 # A mismatch far into the stream has its exact offset, and nothing follows what was forwarded.
 repipe sh -c 'if mkdir first 2>&-; then head -c 2000000; exit 1; fi; head -c 1234567; echo X; cat' \
