@@ -1,16 +1,19 @@
 // The disk space that the input's spool, the output's spool and a held line share.
+//
+// Spooling ends for good once a spool has been refused a byte. The budget itself goes on, since a
+// line can still be held in whatever room there is.
 import tasks
 import ./log
 
-const closed = tasks.Notify.new()
+const spooling_ended = tasks.Notify.new()
 
 pub shared port Budget = Allowance {
   reserve,
   release,
-  size,
-  is_for_lines,
-  close,
-  is_open,
+  limit,
+  may_hold_lines,
+  end_spooling,
+  is_spooling,
   end_streaming,
 }
 
@@ -18,7 +21,7 @@ pub type Allowance {
   limit: Size,
   used: Size = 0,
   may_hold_lines: Bool,
-  is_closed: Bool = false,
+  is_spooling: Bool = true,
   is_streaming: Bool = true,
 }
   claim @used <= @limit
@@ -47,22 +50,24 @@ pub fn Allowance.release(edit self, count: Size) {
   @used -= count
 }
 
-pub fn Allowance.size(self) -> Size { @limit }
+pub fn Allowance.limit(self) -> Size { @limit }
 
-pub fn Allowance.is_for_lines(self) -> Bool { @may_hold_lines }
+pub fn Allowance.may_hold_lines(self) -> Bool { @may_hold_lines }
 
-// Ends all spooling, and warns the user the first time. A line can still be held.
-pub fn Allowance.close(edit self, reason: Str) {
+// Tells both spools to save no more, and warns the user the first time.
+pub fn Allowance.end_spooling(edit self, reason: Str) {
   consequence = if @is_streaming { "streaming on without retries" } else { "no more can be saved" }
-  if not @is_closed { log.say("{reason}: {consequence}") }
-  @is_closed = true
-  closed.wake_all()
+  if @is_spooling { log.say("{reason}: {consequence}") }
+  @is_spooling = false
+  spooling_ended.wake_all()
 }
 
-pub fn Allowance.is_open(self) -> Bool { not @is_closed }
+pub fn Allowance.is_spooling(self) -> Bool { @is_spooling }
 
 // From now on bytes are only being saved, so the warning mustn't say that they stream on.
 pub fn Allowance.end_streaming(edit self) { @is_streaming = false }
 
 // Returns once spooling has ended, or the task is canceled.
-pub fn wait_until_closed() { _ = closed.wait_until(forever, () => not Budget.is_open()) }
+pub fn wait_until_spooling_ends() {
+  _ = spooling_ended.wait_until(forever, () => not Budget.is_spooling())
+}

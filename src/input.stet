@@ -100,7 +100,7 @@ pub fn Input.save_rest(edit self) {
   claim if old @has_failed { Stdin.read never called }
   claim before Input.next(input) { not input.has_failed }
 
-  can_save = @spool.is_whole and Budget.is_open()
+  can_save = @spool.is_whole and Budget.is_spooling()
   if @has_ended or @has_failed or not can_save or tasks.is_canceled() { return }
 
   log.say("saving the rest of the input")

@@ -42,7 +42,7 @@ claim never uses KeptFolder.remove except [run_and_keep]
 // Only what's on the disk counts toward the limit, and only a spool can end the spooling.
 claim never uses Budget.reserve except [ScratchFile.append]
 claim never uses Budget.release except [ScratchFile.clear]
-claim never uses Budget.close except [Spool.extend]
+claim never uses Budget.end_spooling except [Spool.extend]
 
 // Apart from the text of --help, no byte comes in or goes out without going through its spool.
 claim never uses Stdin except [Input.next]

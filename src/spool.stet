@@ -104,18 +104,20 @@ pub fn Spool.extend(edit self, bytes: [u8]) {
   claim succeeds and @stream == old @stream + bytes and @backlog() == 0
   claim @is_whole == (old @is_whole and ScratchFile.append returned _)
   claim before ScratchFile.append(_, at, data) {
-    at == old @size and data == bytes and Budget.is_open returned true
+    at == old @size and data == bytes and Budget.is_spooling returned true
   }
 
   // It only gives up if the budget or the disk refuses, or the file has changed, and it charges for
   // the bytes just once.
   claim if old @is_whole and not @is_whole {
-    Budget.is_open returned false or ScratchFile.append failed _ or has_doubted_a_size(old @size)
+    Budget.is_spooling returned false
+      or ScratchFile.append failed _
+      or has_doubted_a_size(old @size)
   }
 
   claim ScratchFile.append.calls.size <= 1
-  claim before Budget.close(_) { ScratchFile.append failed _ }
-  claim after ScratchFile.append(_, _, _) failed _ { Budget.close called }
+  claim before Budget.end_spooling(_) { ScratchFile.append failed _ }
+  claim after ScratchFile.append(_, _, _) failed _ { Budget.end_spooling called }
 
   @check_size()
   if @is_whole and not save(edit @file, @size, bytes) {
@@ -141,9 +143,9 @@ pub fn Spool.extend_unsaved(edit self, bytes: [u8]) {
 // room to a held line.
 pub fn Spool.free_if_given_up(edit self) {
   claim @stream == old @stream and @position == old @position
-  claim @is_whole == old @is_whole or old @is_whole and Budget.is_open returned false
+  claim @is_whole == old @is_whole or old @is_whole and Budget.is_spooling returned false
 
-  if @is_whole and not @file.is_kept and @backlog() == 0 and not Budget.is_open() {
+  if @is_whole and not @file.is_kept and @backlog() == 0 and not Budget.is_spooling() {
     @is_whole = false
     @file.clear()
   }
@@ -154,9 +156,9 @@ pub fn Spool.free_if_given_up(edit self) {
 pub fn Spool.idle_during<R: Owned>(edit self, wait: fn() -> R) -> R {
   claim @stream == old @stream and @position == old @position
 
-  if not Budget.is_for_lines() or @file.is_kept or not @is_whole { return wait() }
+  if not Budget.may_hold_lines() or @file.is_kept or not @is_whole { return wait() }
   tasks.cancel_when_with(edit self, wait, (edit spool) => {
-    budget.wait_until_closed()
+    budget.wait_until_spooling_ends()
     spool.free_if_given_up()
     _ = tasks.sleep(forever)
   })
@@ -166,10 +168,10 @@ fn save(edit file: ScratchFile, end: Size, bytes: [u8]) -> Bool {
   proved require end == file.contents.size
 
   // After one refusal nothing more is spooled, since a spool with a gap is no use.
-  if not Budget.is_open() { return false }
+  if not Budget.is_spooling() { return false }
   file.append(end, bytes) catch e {
-    Budget.close(match e {
-      :over_limit => "the spool limit of {Budget.size()} bytes was passed"
+    Budget.end_spooling(match e {
+      :over_limit => "the spool limit of {Budget.limit()} bytes was passed"
       :failed(error) => "can't write the spool ({error.reason})"
     })
 

@@ -52,7 +52,7 @@ test "a spool that missed one write is never whole again" {
   spool.extend("de")
   spool.extend("f")
   expect not spool.is_whole and spool.size == 6 and spool.file.on_disk.size() == 0
-  expect not Budget.is_open()
+  expect not Budget.is_spooling()
 }
 
 test "a cut that comes between the check of a kept file and a write to it is noticed" {
