@@ -282,7 +282,7 @@ fn Feeder.run(edit self, running: Filter) {
     }
   }
 
-  @input.idle_during(() => {
+  @input.empty_spool_if_unneeded_during(() => {
     _ = running.wait_for_crash()
     _ = tasks.sleep(forever)
   })
@@ -312,7 +312,7 @@ fn Feeder.feed(edit self, running: Filter) {
       @input.spool.stream[..@input.spool.position] == input.given_so_far()
     }
 
-    count = @input.idle_during(() => running.write(piece))
+    count = @input.empty_spool_if_unneeded_during(() => running.write(piece))
     @bytes_fed += count
     if count < piece.size { fail InputError.canceled }
   }

@@ -34,7 +34,9 @@ pub fn Input.rewind(edit self) {
 
 pub fn Input.check_size(edit self) { @spool.check_size() }
 
-pub fn Input.idle_during<R: Owned>(edit self, wait: fn() -> R) -> R { @spool.idle_during(wait) }
+pub fn Input.empty_spool_if_unneeded_during<R: Owned>(edit self, wait: fn() -> R) -> R {
+  @spool.empty_if_unneeded_during(wait)
+}
 
 // All the input that has been handed out so far.
 pub spec fn given_so_far() -> [u8] {
@@ -73,7 +75,7 @@ pub fn Input.next(edit self) -> List<u8>? {
   }
 
   if @has_ended { return none }
-  match @spool.idle_during(() => Stdin.read(max_piece_bytes)) {
+  match @spool.empty_if_unneeded_during(() => Stdin.read(max_piece_bytes)) {
     :ok(piece) => {
       @spool.extend(piece)
       piece

@@ -106,7 +106,7 @@ pub fn Gate.pass(edit self, edit sent: Spool, piece: [u8]) {
   if @in_memory.size <= @max_in_memory { return }
 
   // Neither the limit nor a full disk may end the stream, or make memory grow with it.
-  sent.free_if_given_up()
+  sent.empty_if_unneeded()
   @move_to_disk(folder) catch e {
     reason = match e {
       :over_limit => "it doesn't fit the spool limit"

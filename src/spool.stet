@@ -42,6 +42,20 @@ pub spec fn Spool.is_measured(self) -> Bool {
     or any io.File.size(file) returned found { identical(file, @file.on_disk) and found == @size }
 }
 
+type Cause =
+  | spooling_ended  // The limit or the disk has refused a byte, of this spool or the other.
+  | size_in_doubt   // Someone else may have changed the kept file.
+  | write_failed    // It isn't known how much of the last piece went out.
+
+// The only way in which a spool stops being whole, and the only place where its file is emptied.
+// That's done when spooling has ended, to leave the room to a held line. A kept file is never
+// emptied, and after a failed write the run is ending anyway.
+fn Spool.give_up(edit self, cause: Cause) {
+  @skip_backlog()
+  @is_whole = false
+  if cause is :spooling_ended and not @file.is_kept { @file.clear() }
+}
+
 // Stops trusting a kept file that someone else has cut short or added to, and adds no more to it.
 pub fn Spool.check_size(edit self) {
   claim @stream == old @stream
@@ -62,8 +76,7 @@ pub fn Spool.check_size(edit self) {
   }
 
   log.say("the size of {@file.on_disk.name} {problem}: it can't be replayed")
-  @skip_backlog()
-  @is_whole = false
+  @give_up(:size_in_doubt)
 }
 
 spec fn has_doubted_a_size(expected: Int) -> Bool {
@@ -120,46 +133,42 @@ pub fn Spool.extend(edit self, bytes: [u8]) {
   claim after ScratchFile.append(_, _, _) failed _ { Budget.end_spooling called }
 
   @check_size()
-  if @is_whole and not save(edit @file, @size, bytes) {
-    @is_whole = false
-    if not @file.is_kept { @file.clear() }  // The attempt has no backlog, so nothing needs it.
-  }
+  if @is_whole and not save(edit @file, @size, bytes) { @give_up(:spooling_ended) }
 
   @size += bytes.size
   @position = @size
   @stream = proof_only(@stream + bytes)
 }
 
-// Counts bytes that mustn't be saved, so the spool is never whole again.
+// Counts bytes whose write has failed. They mustn't be saved, so the spool is never whole again.
 pub fn Spool.extend_unsaved(edit self, bytes: [u8]) {
   proved require @backlog() == 0
   claim @stream == old @stream + bytes and not @is_whole
 
-  @is_whole = false
+  @give_up(:write_failed)
   @extend(bytes)
 }
 
-// Once spooling has ended there's no retry, so a file that this attempt is done with can leave its
-// room to a held line.
-pub fn Spool.free_if_given_up(edit self) {
+// Once spooling has ended there's no retry, so an unnamed file isn't needed after this attempt has
+// replayed it. `extend` finds that out too, but no more bytes may come.
+pub fn Spool.empty_if_unneeded(edit self) {
   claim @stream == old @stream and @position == old @position
   claim @is_whole == old @is_whole or old @is_whole and Budget.is_spooling returned false
 
   if @is_whole and not @file.is_kept and @backlog() == 0 and not Budget.is_spooling() {
-    @is_whole = false
-    @file.clear()
+    @give_up(:spooling_ended)
   }
 }
 
-// Runs a wait that may be long, and frees the file if it's given up meanwhile. That takes a task,
-// so it's only done if a line could use the room.
-pub fn Spool.idle_during<R: Owned>(edit self, wait: fn() -> R) -> R {
+// Runs a wait that may be long, and calls `empty_if_unneeded` if spooling ends meanwhile. That
+// takes a task, so it's only done if a line could use the room.
+pub fn Spool.empty_if_unneeded_during<R: Owned>(edit self, wait: fn() -> R) -> R {
   claim @stream == old @stream and @position == old @position
 
   if not Budget.may_hold_lines() or @file.is_kept or not @is_whole { return wait() }
   tasks.cancel_when_with(edit self, wait, (edit spool) => {
     budget.wait_until_spooling_ends()
-    spool.free_if_given_up()
+    spool.empty_if_unneeded()
     _ = tasks.sleep(forever)
   })
 }
