@@ -10,6 +10,7 @@ import ./lines { Gate }
 import ./log
 import ./outage { Outage, OutageState }
 import ./output { Mismatch, OutputError }
+import ./overtime { Policy }
 import ./scratch
 import ./spool { Spool }
 
@@ -66,7 +67,12 @@ pub spec fn may_end_in_a_line(outcome: Outcome) -> Bool {
 }
 
 // Fails only if the filter can't be started.
-pub fn Streams.attempt(edit self, command: exec.Command, mode: lines.Mode = :at_once) -> Report {
+pub fn Streams.attempt(
+  edit self,
+  command: exec.Command,
+  mode: lines.Mode = :at_once,
+  policy: Policy = :long_lines_only,
+) -> Report {
   proved require @can_replay()
 
   // A filter only starts once both the input and the output are back at their first byte.
@@ -131,7 +137,7 @@ pub fn Streams.attempt(edit self, command: exec.Command, mode: lines.Mode = :at_
   @sent.rewind()
   already_sent = @sent.size
 
-  var gate = Gate.new(mode)
+  var gate = Gate.new(mode, policy)
   running = Filter.start(command)
   relayed = with Outage = OutageState.new() {
     tasks.cancel_when_with(
@@ -186,8 +192,8 @@ fn relay(running: Filter, edit gate: Gate, edit sent: Spool) -> Outcome {
   }
 
   // A mismatch ends the relay with the offset that was found, and nothing is forwarded after it.
-  claim before output.forward(_, _) { output.forward never failed }
-  claim every output.forward(_, _) failed e {
+  claim before output.forward(_, _, _) { output.forward never failed }
+  claim every output.forward(_, _, _) failed e {
     if e is Mismatch(mismatch) { result == :mismatch(mismatch) }
   }
 

@@ -180,7 +180,8 @@ test "after a signal, a kept run's write is forwarded if it can finish within 5 
   // The times are in hundredths of a second, and the signal comes between two of those.
   _ = with Stdout = SlowStdout { delay: Duration.from_ms(reader_delay * 10) } {
     tasks.limit_waits(Duration.from_ms(signal_after * 10 + 5), () => {
-      streams.attempt(exec.any_program("convert"), if by_lines { :by_lines(".") } else { :at_once })
+      mode: lines.Mode = if by_lines { :by_lines(".") } else { :at_once }
+      streams.attempt(exec.any_program("convert"), mode, Policy.of(has_dir: true))
     })
   }
 

@@ -2,7 +2,7 @@
 import io
 import ./log
 import ./output { Mismatch, OutputError }
-import ./overtime
+import ./overtime { Policy }
 import ./scratch { AppendError, ScratchFile }
 import ./spool { Spool }
 
@@ -14,6 +14,7 @@ pub type Mode = at_once | by_lines(folder: Path)
 // One attempt's output passes through a gate. What it still holds at the end is dropped.
 pub type Gate {
   pub readonly mode: Mode,
+  policy: Policy,
   max_in_memory: Size,
   // The unfinished line is the first `bytes_on_disk` bytes of `file`, followed by `in_memory`.
   file: ScratchFile? = none,
@@ -45,8 +46,8 @@ pub spec fn are_held_back(mode: Mode) -> Bool {
   mode is :by_lines(_) and Gate.move_to_disk never failed
 }
 
-pub fn Gate.new(mode: Mode, max_in_memory: Size = 1024 * 1024) -> Gate {
-  Gate { mode, max_in_memory }
+pub fn Gate.new(mode: Mode, policy: Policy, max_in_memory: Size = 1024 * 1024) -> Gate {
+  Gate { mode, policy, max_in_memory }
 }
 
 pub fn Gate.is_holding(self) -> Bool {
@@ -72,7 +73,7 @@ pub fn Gate.pass(edit self, edit sent: Spool, piece: [u8]) {
 
   // Without --lines, each piece goes on as it is.
   claim if @mode is :at_once { output.forward.calls.size == 1 }
-  claim before output.forward(_, bytes) { (old self).mode is :by_lines(_) or bytes == piece }
+  claim before output.forward(_, bytes, _) { (old self).mode is :by_lines(_) or bytes == piece }
 
   // The disk is only needed for a line that's too long for memory.
   claim before Gate.move_to_disk(gate, _) { gate.in_memory.size > gate.max_in_memory }
@@ -85,17 +86,24 @@ pub fn Gate.pass(edit self, edit sent: Spool, piece: [u8]) {
   }
 
   // A mismatch is one that `forward` found, and it's the last thing that happens.
-  claim before output.forward(_, _) { output.forward never failed }
+  claim before output.forward(_, _, _) { output.forward never failed }
   claim if succeeds { output.forward never failed }
-  claim every output.forward(_, _) failed e {
+  claim every output.forward(_, _, _) failed e {
     if e is Mismatch(found) { fails Mismatch(passed) and passed == found }
   }
 
   claim if fails Mismatch(_) { output.forward failed Mismatch(_) }
 
   @bytes_taken += piece.size
-  :by_lines(folder) =
-    copy @mode else return overtime.run(sent.file.is_kept, () => output.forward(edit sent, piece))
+  match copy @mode {
+    :at_once => @policy.run(is_long_line: false, () => output.forward(edit sent, piece, @policy))
+    :by_lines(folder) => @pass_lines(edit sent, piece, folder)
+  }
+}
+
+// Forwards the lines that `piece` completes, and holds the rest.
+fn Gate.pass_lines(edit self, edit sent: Spool, piece: [u8], folder: Path) {
+  proved require @follows(sent) and @mode is :by_lines(_)
 
   // Bytes that have already gone out are never held, so a mismatch is found even in half a line.
   repeated = min(piece.size, sent.backlog())
@@ -160,18 +168,16 @@ pub fn Gate.release(edit self, edit sent: Spool, ending: [u8]) {
   }
 
   claim if succeeds { output.forward never failed }
-  claim every output.forward(_, _) failed e {
+  claim every output.forward(_, _, _) failed e {
     if e is Mismatch(found) { fails Mismatch(passed) and passed == found }
   }
 
   claim if fails Mismatch(_) { output.forward failed Mismatch(_) }
 
   @in_memory.extend(ending)
-
-  // A signal would spoil a kept output, or leave half of a line that takes several writes.
-  overtime.run(sent.file.is_kept or @file is not none, () => {
-    if @file is some(file) { forward_file(edit sent, file, @bytes_on_disk) }
-    output.forward(edit sent, @in_memory)
+  @policy.run(is_long_line: @file is not none, () => {
+    if @file is some(file) { forward_file(edit sent, file, @bytes_on_disk, @policy) }
+    output.forward(edit sent, @in_memory, @policy)
   })
 
   @drop_line()
@@ -187,7 +193,7 @@ pub fn Gate.drop_line(edit self) {
   @in_memory.clear()
 }
 
-fn forward_file(edit sent: Spool, file: ScratchFile, size: Size) {
+fn forward_file(edit sent: Spool, file: ScratchFile, size: Size, policy: Policy) {
   proved require size == file.contents.size and (size == 0 or sent.position == sent.size)
   claim succeeds or fails OutputError(:lost(_) | :unreadable_line(_))
   claim output.forward never failed Mismatch(_)
@@ -211,7 +217,7 @@ fn forward_file(edit sent: Spool, file: ScratchFile, size: Size) {
 
     count = min(size - at, max_piece_bytes)
     piece = file.read(at, count) catch e { fail OutputError.unreadable_line(e) }
-    output.forward(edit sent, piece)
+    output.forward(edit sent, piece, policy)
     at += count
   }
 }

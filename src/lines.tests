@@ -10,6 +10,10 @@ with Fs, Disk, FileInfo, FileControl = FakeDisk.new(),
   Budget = Allowance.new(100),
   Stdout, Console = FakeStdout.new()
 
+fn line_gate(max_in_memory: Size) -> Gate {
+  Gate.new(:by_lines("."), :long_lines_only, max_in_memory)
+}
+
 table Letter | byte: u8 {
   a          | 'a'
   b          | 'b'
@@ -22,7 +26,7 @@ test "wherever a line is held, it goes out as soon as it's complete" (
   pieces: List<List<Letter>>,
   max_in_memory: Few,
 ) with Budget = Allowance.new(1 << 30) {
-  var sent = Spool.create("."), gate = Gate.new(:by_lines("."), max_in_memory)
+  var sent = Spool.create("."), gate = line_gate(max_in_memory)
   var complete = List<u8>(), all = List<u8>()
   for piece in pieces {
     gate.pass(edit sent, piece.map(letter => letter.byte))
@@ -48,7 +52,7 @@ test "the spool and a held line never need more of the disk than the limit, and 
   limit: Limit,
 ) {
   var received = Spool.create("."), sent = Spool.create(".")
-  var gate = Gate.new(:by_lines("."), max_in_memory), all = List<u8>()
+  var gate = line_gate(max_in_memory), all = List<u8>()
   Disk.free_bytes = limit
   with Budget = Allowance.new(limit) {
     for step in steps {
@@ -71,7 +75,7 @@ test "the spool and a held line never need more of the disk than the limit, and 
 }
 
 test "a line on the disk has no name, and counts toward the limit until it's dropped" {
-  var sent = Spool.create("."), gate = Gate.new(:by_lines("."), 2)
+  var sent = Spool.create("."), gate = line_gate(2)
   gate.pass(edit sent, "a".repeat(100))
   expect Stdout.out.is_empty() and io.list_names(".").is_empty() and not Budget.reserve(1)
   gate.drop_line()
@@ -79,7 +83,7 @@ test "a line on the disk has no name, and counts toward the limit until it's dro
 }
 
 test "a line that the disk refuses goes out unfinished, and later ones are held as usual" {
-  var sent = Spool.create("."), gate = Gate.new(:by_lines("."), 2)
+  var sent = Spool.create("."), gate = line_gate(2)
   gate.pass(edit sent, "abc")
   Disk.write_at.answer_next(:failed(:full))
   gate.pass(edit sent, "def")
@@ -89,7 +93,7 @@ test "a line that the disk refuses goes out unfinished, and later ones are held 
 }
 
 test "a line that can't be read back isn't skipped" {
-  var sent = Spool.create("."), gate = Gate.new(:by_lines("."), 2)
+  var sent = Spool.create("."), gate = line_gate(2)
   gate.pass(edit sent, "abc")
   Disk.read_at.answer_next(:failed(:other))
   expect gate.pass(edit sent, "d\n") fails OutputError.unreadable_line(_)

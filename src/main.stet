@@ -96,14 +96,21 @@ ByteCount is FromText {
 // The filter has a session of its own, so the terminal's signals only reach it through us.
 const stop_signals: List<unix.SignalKind> = [:int, :term, :hup, :quit, :xcpu]
 
-// After a signal, there has to be time to finish a write, to stop the filter and to say so.
-const shutdown_time = filter.grace + log.last_chance + 5s
+// After a signal, there has to be time to stop the filter and to say so.
+const shutdown_time = filter.grace + log.last_chance
 
 // A kept folder is synced after that, which can take minutes on a slow disk.
 const sync_time = 10m
 
 // The filter, how often to try it, how much may be spooled for it, and how its output goes on.
-data Job { command: exec.Command, program: Text, attempts: retry.Attempts, limit: Size, mode: Mode }
+data Job {
+  command: exec.Command,
+  program: Text,
+  attempts: retry.Attempts,
+  limit: Size,
+  mode: Mode,
+  has_dir: Bool,
+}
 
 fn Job.allowance(self, used: Size = 0) -> Allowance {
   proved require used <= @limit
@@ -117,7 +124,7 @@ fn Job.is_success_final(self) -> Bool { @mode is :by_lines(_) }
 // Whether the last attempt succeeded, and what has been printed after `earlier` is exactly the rest
 // of the stream that it left. `Streams.attempt` claims that this stream is that attempt's output.
 spec fn has_printed_a_success(earlier: [u8]) -> Bool {
-  last Streams.attempt(streams, _, _) returned latest
+  last Streams.attempt(streams, _, _, _) returned latest
     and latest.outcome is :ended(:exited(0))
     and io.printed() is some(printed)
     and earlier + printed == streams.forwarded()
@@ -146,7 +153,7 @@ fn run(job: Job, edit streams: Streams) -> u8 {
       or io.printed() is some(printed) and (printed.is_empty() or printed.last() == '\n')
   }
 
-  outcome = retry.run(edit streams, job.command, job.attempts, job.mode) catch e {
+  outcome = retry.run(edit streams, job.command, job.attempts, job.mode, job.has_dir) catch e {
     return report.start_failure(job.program, e)
   }
 
@@ -261,11 +268,11 @@ fn main() -> u8 {
     attempts: options.attempts,
     limit: options.spool_limit.bytes,
     mode: if options.lines { :by_lines(folder) } else { :at_once },
+    has_dir: options.keep is not none or options.resume is not none,
   }
 
-  is_kept = options.keep is not none or options.resume is not none
-  var time_to_stop = if is_kept { shutdown_time + sync_time } else { shutdown_time }
-  if options.lines { time_to_stop += overtime.allowed }
+  var time_to_stop = overtime.time_to_finish(options.lines) + shutdown_time
+  if job.has_dir { time_to_stop += sync_time }
 
   (exit_code, received) = sockets.until_signal(stop_signals, time_to_stop, () => {
     log.deliver_during(() => orphans.reap_during(() => {

@@ -1,6 +1,6 @@
 // Joins the attempts' outputs into one stream. The spool holds what has gone downstream.
 import io
-import system
+import ./overtime { Policy }
 import ./scratch { ScratchFile }
 import ./spool { Spool }
 
@@ -11,20 +11,20 @@ pub type OutputError = unreadable_spool(io.Error) | unreadable_line(io.Error) | 
 
 // Takes an attempt's next piece of output. The part that repeats forwarded bytes is compared with
 // them, and the rest is forwarded.
-pub fn forward(edit sent: Spool, piece: [u8]) {
+pub fn forward(edit sent: Spool, piece: [u8], policy: Policy) {
   spec start = old sent.position
   spec earlier = old sent.stream
   spec overlap = min(piece.size, earlier.size - start)
 
   // Only the bytes beyond everything that was forwarded before go out, and all of those do.
-  claim before write(bytes, _) { bytes == piece[overlap..] }
-  claim write.calls.size <= 1
+  claim before Policy.write(_, bytes) { bytes == piece[overlap..] }
+  claim Policy.write.calls.size <= 1
   claim if succeeds { io.printed() == piece[overlap..] }
   claim if succeeds { sent.stream == earlier + piece[overlap..] }
   claim if succeeds { sent.position == start + piece.size }
 
   // Only what has gone out is saved, and after a failed write the spool never passes for whole.
-  claim before ScratchFile.append(_, _, bytes) { write(bytes, _) returned _ }
+  claim before ScratchFile.append(_, _, bytes) { Policy.write(_, bytes) returned _ }
   claim if sent.is_whole {
     io.printed() is some(printed) and sent.stream == earlier + printed and old sent.is_whole
   }
@@ -33,7 +33,7 @@ pub fn forward(edit sent: Spool, piece: [u8]) {
   claim if succeeds and scratch.reads_back() { sent.stream[start..sent.position] == piece }
 
   // A mismatch names the first byte that differs, and forwards nothing.
-  claim if fails Mismatch(_) { write never called }
+  claim if fails Mismatch(_) { Policy.write never called }
   claim if fails Mismatch(mismatch) and scratch.reads_back() {
     mismatch is :differs(offset)
       and start <= offset < start + overlap
@@ -43,11 +43,11 @@ pub fn forward(edit sent: Spool, piece: [u8]) {
 
   // Only a failed write leaves it unknown what went out, and new bytes can fail in no other way.
   claim if fails and not fails OutputError(:lost(_)) {
-    overlap > 0 and write never called and sent.stream == earlier
+    overlap > 0 and Policy.write never called and sent.stream == earlier
   }
 
   // Passing the spool limit is no reason to fail.
-  claim if fails OutputError(_) { write failed _ or Spool.replay failed _ }
+  claim if fails OutputError(_) { Policy.write failed _ or Spool.replay failed _ }
 
   repeated = min(piece.size, sent.backlog())
   if repeated > 0 {
@@ -59,35 +59,13 @@ pub fn forward(edit sent: Spool, piece: [u8]) {
   }
 
   if repeated < piece.size {
-    write(piece[repeated..], sent.file.is_kept) catch e {
+    policy.write(piece[repeated..]) catch e {
       sent.extend_unsaved(piece[repeated..])  // Any part of it may have gone out.
       fail OutputError.lost(e)
     }
 
     sent.extend(piece[repeated..])
   }
-}
-
-// `io.write_stdout` gives a write that has begun 2 more seconds after a cancel. A kept run's cancel
-// only comes when its overtime is up, so that gets no more.
-fn write(bytes: [u8], is_kept: Bool) {
-  claim if succeeds { io.printed() == bytes }
-  claim before Stdout.write_unbuffered(data, _) { data == bytes }
-  claim Stdout.write_unbuffered.calls.size <= 1
-  claim if fails {
-    Stdout.write_unbuffered called and not Stdout.write_unbuffered returned :done
-  }
-
-  if not is_kept { return io.write_stdout(bytes) }
-
-  reason: system.FsError = match Stdout.write_unbuffered(bytes, 0) {
-    :done => return
-    :failed(cause) => cause
-    :torn(_) | :canceled | :timed_out => :canceled
-    :malformed => :other
-  }
-
-  fail io.Error { path: "standard output", reason }
 }
 
 // An attempt that succeeds has to have repeated all that was forwarded.

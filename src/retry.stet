@@ -6,6 +6,7 @@ import ./attempt { Outcome, Streams }
 import ./descriptors
 import ./lines
 import ./log
+import ./overtime { Policy }
 import ./report
 import ./spool { Spool }
 
@@ -19,8 +20,8 @@ fn is_interrupted() -> Bool { tasks.is_canceled() }
 
 // Lets our messages go out ahead of the next attempt's. A kept folder has to be saved in the end,
 // so that run goes on without a reader that has stalled.
-fn wait_for_messages(is_kept: Bool) {
-  _ = log.catch_up(if is_kept { 1s } else { forever })
+fn wait_for_messages(has_dir: Bool) {
+  _ = log.catch_up(if has_dir { 1s } else { forever })
 }
 
 // Returns the last attempt's outcome. Fails if the filter can't be started.
@@ -29,11 +30,12 @@ pub fn run(
   command: exec.Command,
   max_attempts: Attempts,
   mode: lines.Mode,
+  has_dir: Bool,
 ) -> Outcome {
   proved require streams.can_replay()
   claim Streams.attempt.calls.size <= max_attempts
   claim if succeeds {
-    last Streams.attempt(left, _, _) returned latest
+    last Streams.attempt(left, _, _, _) returned latest
       and result == latest.outcome
       and streams.forwarded() == left.forwarded()
   }
@@ -46,8 +48,8 @@ pub fn run(
   claim if (old streams).input().has_ended { Stdin.read never called }
 
   // Nothing runs after a success, a mismatch or a failure of our own.
-  claim before Streams.attempt(_, _, _) {
-    every Streams.attempt(_, _, _) returned earlier {
+  claim before Streams.attempt(_, _, _, _) {
+    every Streams.attempt(_, _, _, _) returned earlier {
       earlier.outcome is :ended(:killed(_))
         or earlier.outcome is :ended(:exited(code)) and code != 0
     }
@@ -77,7 +79,7 @@ pub fn run(
   descriptor = descriptors.first_named(command)
   if descriptor is some(argument) and max_attempts > 1 {
     log.say("retries are off: {argument} can't be replayed")
-    wait_for_messages(streams.sent.file.is_kept)
+    wait_for_messages(has_dir)
   }
 
   var number = 1
@@ -94,7 +96,7 @@ pub fn run(
       lines.adds_whole_lines((old streams).forwarded(), streams.forwarded())
     }
 
-    latest = streams.attempt(command, mode)
+    latest = streams.attempt(command, mode, Policy.of(has_dir))
     log.say(report.attempt_line(number, latest))
     if not is_crash(latest.outcome) or is_interrupted() { return latest.outcome }
     if number >= max_attempts {
@@ -112,7 +114,7 @@ pub fn run(
       return latest.outcome
     }
 
-    wait_for_messages(streams.sent.file.is_kept)
+    wait_for_messages(has_dir)
     if is_interrupted() { return latest.outcome }
     number += 1
   }
