@@ -6,4 +6,4 @@ limits src/main.stet
   may edit $--keep, $--resume, $--spool-dir, $TMPDIR, /tmp
   // `$1 *` would refuse a filter that's kept in /tmp or in the spool's folder.
   may run anything
-  only src/main, src/fresh may use exec.any_program
+  only src/options, src/fresh may use exec.any_program

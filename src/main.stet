@@ -2,18 +2,19 @@
 import cli
 import exec
 import io
-import settings
 import sockets
 import tasks
 import unix
 import ./attempt { Streams }
-import ./budget { Allowance, Budget }
+import ./budget { Budget }
 import ./filter
 import ./fresh
 import ./input { Input }
+import ./job { Job }
 import ./kept { KeptFolder }
-import ./lines { Mode }
+import ./lines
 import ./log
+import ./options { Options }
 import ./orphans
 import ./output
 import ./overtime
@@ -53,46 +54,6 @@ claim never uses Stdout except [output.forward, cli.read, cli.report]
 // wrong command line, or by an outbox that has no stream.
 claim never uses Stderr except [cli.read, cli.report, log.as_printed, log.Unsent.post]
 
-// Runs a filter in a pipeline, and runs it again on the same input if it crashes.
-data Options {
-  attempts: retry.Attempts = 3,  // how many times to run the filter, at most
-  // the most input and output to keep, as in 500M
-  spool_limit: ByteCount = ByteCount { bytes: 1 << 30 },
-  spool_dir: cli.File?,  // where to keep the spool (default: $TMPDIR or /tmp)
-  keep: cli.File?,       // make DIR, and leave the whole stream there if the run fails
-  resume: cli.File?,     // go on with the stream that was kept in DIR
-  lines: Bool,           // forward whole lines, and drop a failed attempt's unfinished one
-  program: cli.Setting,
-  arguments: cli.Rest,
-}
-  where [spool_dir is not none, keep is not none, resume is not none].count(given => given) <= 1,
-    "give only one of --spool-dir, --keep and --resume"
-
-Options is cli.Cli {
-  attempts as "-n --attempts N"
-  spool_limit as "-l --spool-limit SIZE"
-  spool_dir as "-d --spool-dir DIR"
-  keep as "--keep DIR"
-  resume as "--resume DIR"
-  lines as "--lines"
-  program as "PROGRAM"
-  arguments as "ARG"
-}
-
-data ByteCount { bytes: Size }
-
-ByteCount is Shown {
-  fn text(self) -> Text { "{@bytes}" }
-}
-
-ByteCount is FromText {
-  misfit = "must be a size, such as 4096, 500M or 2G"
-
-  fn read(text: Str) -> ByteCount? {
-    ByteCount { bytes: try Size.of(try settings.SizeBase.binary.parse_size(text)) }
-  }
-}
-
 // The filter has a session of its own, so the terminal's signals only reach it through us.
 const stop_signals: List<unix.SignalKind> = [:int, :term, :hup, :quit, :xcpu]
 
@@ -102,24 +63,8 @@ const shutdown_time = filter.grace + log.last_chance
 // A kept folder is synced after that, which can take minutes on a slow disk.
 const sync_time = 10m
 
-// The filter, how often to try it, how much may be spooled for it, and how its output goes on.
-data Job {
-  command: exec.Command,
-  program: Text,
-  attempts: retry.Attempts,
-  limit: Size,
-  mode: Mode,
-  has_dir: Bool,
-}
-
-fn Job.allowance(self, used: Size = 0) -> Allowance {
-  proved require used <= @limit
-
-  Allowance.new(@limit, used, @mode is :by_lines(_))
-}
-
 // With --lines a success may leave no newline at the end, so a signal mustn't make it a failure.
-fn Job.is_success_final(self) -> Bool { @mode is :by_lines(_) }
+fn is_success_final(job: Job) -> Bool { job.is_by_lines() }
 
 // Whether the last attempt succeeded, and what has been printed after `earlier` is exactly the rest
 // of the stream that it left. `Streams.attempt` claims that this stream is that attempt's output.
@@ -153,26 +98,24 @@ fn run(job: Job, edit streams: Streams) -> u8 {
       or io.printed() is some(printed) and (printed.is_empty() or printed.last() == '\n')
   }
 
-  outcome = retry.run(edit streams, job.command, job.attempts, job.mode, job.has_dir) catch e {
-    return report.start_failure(job.program, e)
-  }
+  outcome = retry.run(edit streams, job) catch e { return report.start_failure(job.program, e) }
 
   report.exit_code(outcome)
 }
 
-fn run_unnamed(job: Job, folder: Path) -> u8 {
+fn run_unnamed(job: Job) -> u8 {
   claim run.calls.size <= 1 and is_exit_code(result)
   claim before run(_, streams) { streams.forwarded().is_empty() }
 
-  var streams = Streams.create(folder) catch e {
-    log.say("can't make a spool in {folder.display()}: {e.reason}")
+  var streams = Streams.create(job.folder) catch e {
+    log.say("can't make a spool in {job.folder.display()}: {e.reason}")
     return report.own_failure_code
   }
 
   with Budget = job.allowance() { run(job, edit streams) }
 }
 
-fn run_and_keep(job: Job, path: Path) -> u8 {
+fn run_and_keep(job: Job) -> u8 {
   claim run.calls.size <= 1 and is_exit_code(result)
   claim before run(_, streams) { streams.forwarded().is_empty() }
 
@@ -185,14 +128,14 @@ fn run_and_keep(job: Job, path: Path) -> u8 {
     last run(_, left) returned _ and identical(streams.sent, left.sent)
   }
 
-  var (folder, streams) = tasks.uncanceled(forever, () => kept.create(path)) catch e {
-    log.say("can't make {path.display()}: {e.reason}")
+  var (folder, streams) = tasks.uncanceled(forever, () => kept.create(job.folder)) catch e {
+    log.say("can't make {job.folder.display()}: {e.reason}")
     return report.own_failure_code
   }
 
   with Budget = job.allowance() {
     exit_code = run(job, edit streams)
-    if exit_code == 0 and (job.is_success_final() or not tasks.is_canceled()) {
+    if exit_code == 0 and (is_success_final(job) or not tasks.is_canceled()) {
       folder.remove()
       log.flush()
       tasks.quit(0)  // With the folder gone, it's too late for a signal to change the exit code.
@@ -204,7 +147,7 @@ fn run_and_keep(job: Job, path: Path) -> u8 {
   }
 }
 
-fn resume(job: Job, path: Path) -> u8 {
+fn resume(job: Job) -> u8 {
   claim run.calls.size <= 1 and is_exit_code(result)
   claim Stdin.read never called
 
@@ -218,8 +161,11 @@ fn resume(job: Job, path: Path) -> u8 {
     last run(_, left) returned _ and identical(streams, left)
   }
 
-  var (folder, streams) = tasks.uncanceled(forever, () => kept.reopen(path, job.limit)) catch e {
-    log.say("resume of {path.display()} refused: {e.reason()}")
+  var (folder, streams) = tasks.uncanceled(
+    forever,
+    () => kept.reopen(job.folder, job.limit),
+  ) catch e {
+    log.say("resume of {job.folder.display()} refused: {e.reason()}")
     return report.own_failure_code
   }
 
@@ -260,29 +206,19 @@ fn main() -> u8 {
 
   if needs_copy { return orphans.reap_during(() => fresh.run(stop_signals)) }
 
-  folder = (options.keep else options.resume else options.spool_dir)?.path() else io.temp_folder()
-  command = exec.any_program(options.program.setting(), options.arguments.texts())
-  job = Job {
-    command,
-    program: options.program.text(),
-    attempts: options.attempts,
-    limit: options.spool_limit.bytes,
-    mode: if options.lines { :by_lines(folder) } else { :at_once },
-    has_dir: options.keep is not none or options.resume is not none,
-  }
-
-  var time_to_stop = overtime.time_to_finish(options.lines) + shutdown_time
-  if job.has_dir { time_to_stop += sync_time }
+  job = options.job()
+  var time_to_stop = overtime.time_to_finish(job.is_by_lines()) + shutdown_time
+  if job.has_dir() { time_to_stop += sync_time }
 
   (exit_code, received) = sockets.until_signal(stop_signals, time_to_stop, () => {
-    log.deliver_during(() => orphans.reap_during(() => {
-      if options.keep is not none { return run_and_keep(job, folder) }
-      if options.resume is not none { return resume(job, folder) }
-      run_unnamed(job, folder)
+    log.deliver_during(() => orphans.reap_during(() => match job.kind {
+      :unnamed => run_unnamed(job)
+      :keep => run_and_keep(job)
+      :resume => resume(job)
     }))
   })
 
-  if exit_code == 0 and job.is_success_final() { return 0 }
+  if exit_code == 0 and is_success_final(job) { return 0 }
   if received is some(signal) { Signals.exit_with_signal(signal) }
   exit_code
 }

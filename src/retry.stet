@@ -1,16 +1,14 @@
 // Runs attempts until one succeeds, or there's a reason not to try again.
-import exec
 import io
 import tasks
 import ./attempt { Outcome, Streams }
 import ./descriptors
+import ./job { Job }
 import ./lines
 import ./log
 import ./overtime { Policy }
 import ./report
 import ./spool { Spool }
-
-pub type Attempts = Int where it >= 1, "has to be at least 1"
 
 // Only a filter that failed by itself is worth running again.
 fn is_crash(outcome: Outcome) -> Bool { outcome is :ended(ending) and ending != :exited(0) }
@@ -20,20 +18,14 @@ fn is_interrupted() -> Bool { tasks.is_canceled() }
 
 // Lets our messages go out ahead of the next attempt's. A kept folder has to be saved in the end,
 // so that run goes on without a reader that has stalled.
-fn wait_for_messages(has_dir: Bool) {
-  _ = log.catch_up(if has_dir { 1s } else { forever })
+fn wait_for_messages(job: Job) {
+  _ = log.catch_up(if job.has_dir() { 1s } else { forever })
 }
 
 // Returns the last attempt's outcome. Fails if the filter can't be started.
-pub fn run(
-  edit streams: Streams,
-  command: exec.Command,
-  max_attempts: Attempts,
-  mode: lines.Mode,
-  has_dir: Bool,
-) -> Outcome {
+pub fn run(edit streams: Streams, job: Job) -> Outcome {
   proved require streams.can_replay()
-  claim Streams.attempt.calls.size <= max_attempts
+  claim Streams.attempt.calls.size <= job.attempts
   claim if succeeds {
     last Streams.attempt(left, _, _, _) returned latest
       and result == latest.outcome
@@ -56,13 +48,13 @@ pub fn run(
   }
 
   // A filter that's given a descriptor never runs twice.
-  claim if descriptors.is_any_named(command) { Streams.attempt.calls.size <= 1 }
+  claim if descriptors.is_any_named(job.command) { Streams.attempt.calls.size <= 1 }
 
   // A crash is only the last word if the attempts ran out, an input can't be replayed or we were
   // stopped.
   claim if succeeds and result is :ended(ending) and ending != :exited(0) {
-    Streams.attempt.calls.size == max_attempts
-      or descriptors.is_any_named(command)
+    Streams.attempt.calls.size == job.attempts
+      or descriptors.is_any_named(job.command)
       or not streams.can_replay()
       or last is_interrupted returned true
   }
@@ -72,19 +64,19 @@ pub fn run(
     io.printed() is some(printed) and streams.forwarded() == (old streams).forwarded() + printed
   }
 
-  claim if lines.are_held_back(mode) and (fails or not attempt.may_end_in_a_line(result)) {
+  claim if lines.are_held_back(job.mode) and (fails or not attempt.may_end_in_a_line(result)) {
     lines.adds_whole_lines((old streams).forwarded(), streams.forwarded())
   }
 
-  descriptor = descriptors.first_named(command)
-  if descriptor is some(argument) and max_attempts > 1 {
+  descriptor = descriptors.first_named(job.command)
+  if descriptor is some(argument) and job.attempts > 1 {
     log.say("retries are off: {argument} can't be replayed")
-    wait_for_messages(has_dir)
+    wait_for_messages(job)
   }
 
   var number = 1
   loop {
-    invariant number <= max_attempts and Streams.attempt.calls.size == number - 1
+    invariant number <= job.attempts and Streams.attempt.calls.size == number - 1
     invariant if (old streams).input().has_ended {
       streams.input().has_ended and Stdin.read never called
     }
@@ -92,14 +84,14 @@ pub fn run(
     invariant io.printed() is some(printed)
       and streams.forwarded() == (old streams).forwarded() + printed
 
-    invariant if lines.are_held_back(mode) {
+    invariant if lines.are_held_back(job.mode) {
       lines.adds_whole_lines((old streams).forwarded(), streams.forwarded())
     }
 
-    latest = streams.attempt(command, mode, Policy.of(has_dir))
+    latest = streams.attempt(job.command, job.mode, Policy.of(job.has_dir()))
     log.say(report.attempt_line(number, latest))
     if not is_crash(latest.outcome) or is_interrupted() { return latest.outcome }
-    if number >= max_attempts {
+    if number >= job.attempts {
       log.say("giving up after {number.with_noun("attempt", "attempts")}")
       return latest.outcome
     }
@@ -114,7 +106,7 @@ pub fn run(
       return latest.outcome
     }
 
-    wait_for_messages(has_dir)
+    wait_for_messages(job)
     if is_interrupted() { return latest.outcome }
     number += 1
   }
