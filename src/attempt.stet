@@ -5,6 +5,7 @@ import io
 import system
 import tasks
 import ./filter { Ending, Filter, PipeError }
+import ./idle
 import ./input { Input, InputError }
 import ./lines { Gate }
 import ./log
@@ -273,15 +274,16 @@ fn Feeder.rewind(edit self) {
   @error = none
 }
 
-// Returning would cancel the relay, so this waits until it's canceled itself. If the input fails,
-// the filter is left to finish with what it was given, and its own input stays open.
+// Runs beside the relay until that's done, and kills the filter's processes as soon as it crashes.
+// If the input fails, the filter is left to finish with what it was given, and its own input stays
+// open.
 fn Feeder.run(edit self, running: Filter) {
   proved require @input.spool.position == 0
   claim if has_input_failed() { @error is not none } else { @error == old @error }
   claim if old @input.has_ended { @input.has_ended and Stdin.read never called }
 
   // A slow reader may keep the relay going long after a crash, and input can wait until then.
-  tasks.cancel_when(() => @feed(running), () => { _ = running.wait_for_crash() }) catch e {
+  tasks.cancel_when(() => @feed(running), () => { _ = running.kill_after_crash() }) catch e {
     if e is not :canceled {
       @error = e
       Outage.begin()
@@ -289,8 +291,8 @@ fn Feeder.run(edit self, running: Filter) {
   }
 
   @input.empty_spool_if_unneeded_during(() => {
-    _ = running.wait_for_crash()
-    _ = tasks.sleep(forever)
+    _ = running.kill_after_crash()
+    idle.until_canceled()
   })
 }
 

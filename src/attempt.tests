@@ -88,7 +88,7 @@ FailingStdin is Stdin {
   forward read_into, open_file, stat_file
 
   fn read(self, _max_bytes: Int) -> Stdin.read {
-    _ = tasks.sleep(forever)
+    idle.until_canceled()
     :failed(:other)
   }
 }

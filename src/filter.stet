@@ -4,9 +4,9 @@ import net
 import system
 import tasks
 import ./family
+import ./idle
 import ./log
-
-const max_piece_bytes = 64 * 1024
+import ./sizes { max_piece_bytes }
 
 // It takes root to make a pipe hold more than this.
 const max_pipe_bytes = 1024 * 1024
@@ -113,11 +113,15 @@ pub fn Filter.read(self, edit late_bytes: Int) -> List<u8>? {
 
   if late_bytes >= max_pipe_bytes { return none }
 
+  // After a crash, its other processes are killed first, so that they can't add to the pipe. The
+  // race is skipped too, since a writer that can't be killed could win it forever, uncounted.
+  var is_killed = false
+  if Exec.has_ended(@child) and @wait() != :exited(0) { is_killed = @kill_after_crash() }
+
   var piece = List<u8>()
-  is_over = Exec.has_ended(@child) and @wait() != :exited(0) and @wait_for_crash()
-  if not is_over {
+  if not is_killed {
     (outcome, crashed) =
-      tasks.race(() => Net.read(@output, edit piece, max_piece_bytes), () => @wait_for_crash())
+      tasks.race(() => Net.read(@output, edit piece, max_piece_bytes), () => @kill_after_crash())
     match outcome {
       :ok(_) => return piece
       :closed => return none
@@ -126,6 +130,7 @@ pub fn Filter.read(self, edit late_bytes: Int) -> List<u8>? {
     }
   }
 
+  // It has crashed, so only what's in the pipe already is read.
   match Net.read_some(@output, edit piece, max_piece_bytes) {
     :ok(0) | :closed => none
     :ok(count) => {
@@ -163,14 +168,15 @@ pub fn Filter.kill(self) {
   tasks.uncanceled(forever, () => family.kill(@child))
 }
 
-// Returns true once it has crashed and been killed, or false if the task is canceled.
-pub fn Filter.wait_for_crash(self) -> Bool {
+// Waits for it to crash, kills every process that it started, and returns true. If it succeeds
+// instead, this waits on. Returns false if the task is canceled first.
+pub fn Filter.kill_after_crash(self) -> Bool {
   claim before Filter.kill(_) { has_crashed() }
   claim if not result { Exec.signal never called }
 
   ending = @wait() else return false
   if ending == :exited(0) {
-    _ = tasks.sleep(forever)
+    idle.until_canceled()
     return false
   }
 

@@ -31,7 +31,7 @@ test "a filter gets its input, and its output is read to the end" {
 
 test "what a filter wrote before it crashed can still be read, and its group is killed" {
   filter = start(Script { steps: [:stdout("one")], code: 3 })
-  expect filter.wait_for_crash() and filter.wait() == :exited(3)
+  expect filter.kill_after_crash() and filter.wait() == :exited(3)
   expect read_to_end(filter) == "one".bytes
   expect Exec.signals.has(:kill)
 }

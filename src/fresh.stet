@@ -5,6 +5,7 @@ import exec
 import sockets
 import tasks
 import unix
+import ./idle
 import ./log
 import ./orphans
 import ./report
@@ -33,7 +34,7 @@ pub fn run(signals: [unix.SignalKind]) -> u8 {
       () => exec.wait_for_end(child),
       () => {
         while received.next() is some(signal) { _ = Exec.signal(child, signal, false) }
-        _ = tasks.sleep(forever)
+        idle.until_canceled()
       },
     )
 

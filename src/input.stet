@@ -6,9 +6,8 @@ import tasks
 import ./budget { Budget }
 import ./log
 import ./scratch
+import ./sizes { max_piece_bytes }
 import ./spool { Spool }
-
-const max_piece_bytes = 64 * 1024
 
 // The end is remembered, because a terminal or a growing file may have more to read after it. So
 // is a failure, because a socket that was reset looks next time as if it ended.

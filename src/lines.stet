@@ -4,9 +4,8 @@ import ./log
 import ./output { Mismatch, OutputError }
 import ./overtime { Policy }
 import ./scratch { AppendError, ScratchFile }
+import ./sizes { max_piece_bytes }
 import ./spool { Spool }
-
-const max_piece_bytes = 64 * 1024
 
 // A line that's too long for memory waits in a file in `folder`.
 pub type Mode = at_once | by_lines(folder: Path)

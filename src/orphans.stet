@@ -2,6 +2,7 @@
 import exec
 import sockets
 import tasks
+import ./idle
 
 pub fn adopt() {
   if Exec.adopt_orphans() is :failed(reason) { fail reason }
@@ -33,7 +34,7 @@ pub fn reap_during<R: Owned>(work: fn() -> R) -> R {
       reap() catch _ {}
     }
 
-    _ = tasks.sleep(forever)
+    idle.until_canceled()
   }))
 }
 

@@ -10,6 +10,7 @@
 import io
 import system
 import tasks
+import ./idle
 
 const overtime = 5s
 
@@ -63,7 +64,7 @@ fn delay_cancel<E>(writes: fn() fails E) fails E {
 }
 
 fn announce_cancel() {
-  _ = tasks.sleep(forever)
+  idle.until_canceled()
   signaled.wake_all()
 }
 

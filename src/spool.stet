@@ -2,6 +2,7 @@
 import io
 import tasks
 import ./budget { Budget }
+import ./idle
 import ./log
 import ./scratch { ScratchFile }
 
@@ -169,7 +170,7 @@ pub fn Spool.empty_if_unneeded_during<R: Owned>(edit self, wait: fn() -> R) -> R
   tasks.cancel_when_with(edit self, wait, (edit spool) => {
     budget.wait_until_spooling_ends()
     spool.empty_if_unneeded()
-    _ = tasks.sleep(forever)
+    idle.until_canceled()
   })
 }
 
