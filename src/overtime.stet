@@ -68,7 +68,8 @@ fn announce_cancel() {
   signaled.wake_all()
 }
 
-fn run_shielded<E>(writes: fn() fails E) fails E {
+// This is `inline` so that proofs can still follow `writes`, which is several closures deep by now.
+inline fn run_shielded<E>(writes: fn() fails E) fails E {
   // An earlier cancel has been announced already, with nobody listening.
   was_signaled = tasks.is_canceled()
 
