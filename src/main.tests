@@ -6,12 +6,22 @@ import unix
 import server/scenarios { CommandResult, main_host, read_file, run_command, start_command }
 import ./plans { Attempt, Plan }
 
-fn with_tool(scene: fn()) { scenarios.run(main, autostart: false, scene) }
+with scenarios
+
+// Starts a scenario. A filter is either registered with Exec, or played by `filters`, which is
+// given its name and returns its exit code.
+fn with_repipe(filters: concurrent fn(Str) -> u8 = scenarios.no_other_programs, scene: fn()) {
+  scenarios.run(main, autostart: false, other_programs: filters, scene)
+}
+
+// `stet test --thorough` runs each passing test again with its arguments or input damaged. That can
+// turn the N of `-n N` into a huge number, and a filter that always crashes would run for minutes.
+fn keep_attempts_undamaged() { run_as_written() }
 
 fn lines(messages: [Str]) -> Text { messages.map(message => "repipe: {message}\n").join("") }
 
-test "a filter that works is run once" with scenarios {
-  with_tool(() => {
+test "a filter that works is run once" {
+  with_repipe(() => {
     Exec.register("convert", Script { steps: [:read_to_end, :stdout("ABCD")] })
     expect run_command("convert -d --help", input: "abc") == CommandResult {
       stdout: "ABCD",
@@ -22,8 +32,8 @@ test "a filter that works is run once" with scenarios {
   })
 }
 
-test "a run that can't begin has its own exit codes" with scenarios {
-  with_tool(() => {
+test "a run that can't begin has its own exit codes" {
+  with_repipe(() => {
     Exec.only_scripts = true
     Exec.register("notes.txt", Script { runnable: false })
     expect run_command("convert") == CommandResult {
@@ -45,8 +55,8 @@ test "a run that can't begin has its own exit codes" with scenarios {
   })
 }
 
-test "a reader that goes away ends the run with 141" with scenarios {
-  with_tool(() => {
+test "a reader that goes away ends the run with 141" {
+  with_repipe(() => {
     Exec.register("convert", Script { steps: [:sleep(1s), :stdout("A"), :sleep(1h)] })
     process = start_command("convert")
     process.close_output()
@@ -55,8 +65,8 @@ test "a reader that goes away ends the run with 141" with scenarios {
   })
 }
 
-test "a filter that crashes is run again, and each attempt is reported" with scenarios {
-  with_tool(() => {
+test "a filter that crashes is run again, and each attempt is reported" {
+  with_repipe(() => {
     Exec.register_once("convert", Script { steps: [:read_to_end, :stdout("AB")], code: 3 })
     Exec.register_once("convert", Script { steps: [:read_to_end, :stdout("A")], code: 4 })
     Exec.register_once("convert", Script { steps: [:read_to_end, :stdout("ABC")] })
@@ -73,9 +83,9 @@ test "a filter that crashes is run again, and each attempt is reported" with sce
   })
 }
 
-test "when the attempts run out, the exit code is the filter's" with scenarios {
-  run_as_written()  // A damaged count of attempts would keep this filter crashing for minutes.
-  with_tool(() => {
+test "when the attempts run out, the exit code is the filter's" {
+  keep_attempts_undamaged()
+  with_repipe(() => {
     Exec.register("convert", Script { steps: [:stdout("AB")], code: 3 })
     expect run_command("--attempts 2 convert") == CommandResult {
       exit_code: 3,
@@ -91,8 +101,8 @@ test "when the attempts run out, the exit code is the filter's" with scenarios {
   })
 }
 
-test "a mismatch ends the run, even if that attempt crashes too" with scenarios {
-  with_tool(() => {
+test "a mismatch ends the run, even if that attempt crashes too" {
+  with_repipe(() => {
     Exec.register_once("convert", Script { steps: [:stdout("ABC")], code: 1 })
     Exec.register("convert", Script { steps: [:stdout("ABXD")], code: each(0, 1) })
     expect run_command("convert") == CommandResult {
@@ -137,9 +147,9 @@ fn model(plays: [Play]) -> (Text, Int, Int?) {
   (digits(sent), 7, none)
 }
 
-test "any three attempts match a simple model" (plays: [Play; 3]) with scenarios {
+test "any three attempts match a simple model" (plays: [Play; 3]) {
   (stdout, exit_code, offset) = model(plays)
-  with_tool(() => {
+  with_repipe(() => {
     for play in plays { Exec.register_once("convert", play.script()) }
     result = run_command("convert", input: "abc")
     expect result.stdout == stdout and result.exit_code == exit_code
@@ -170,14 +180,12 @@ fn expect_as_modeled(plan: Plan) {
     == plan.expected()
 }
 
-test "any run has the model's output, reports and exit code" (plan: Plan) with scenarios {
-  scenarios.run(main, autostart: false, other_programs: _ => plan.act(Exec.calls.size), () => {
-    expect_as_modeled(plan)
-  })
+test "any run has the model's output, reports and exit code" (plan: Plan) {
+  with_repipe(filters: _ => plan.act(Exec.calls.size), () => { expect_as_modeled(plan) })
 }
 
 // Generated runs seldom get this far, or meet the limit exactly.
-test "a run of four attempts matches the model at each limit" with scenarios {
+test "a run of four attempts matches the model at each limit" {
   run_as_written()  // The model is of these arguments.
   plan = Plan {
     max_attempts: 4,
@@ -197,14 +205,12 @@ test "a run of four attempts matches the model at each limit" with scenarios {
     ],
   }
 
-  scenarios.run(main, autostart: false, other_programs: _ => plan.act(Exec.calls.size), () => {
-    expect_as_modeled(plan)
-  })
+  with_repipe(filters: _ => plan.act(Exec.calls.size), () => { expect_as_modeled(plan) })
 }
 
-test "the limit counts input and output, and reaching it exactly isn't passing it" with scenarios {
-  run_as_written()  // A damaged count of attempts would keep this filter crashing for minutes.
-  with_tool(() => {
+test "the limit counts input and output, and reaching it exactly isn't passing it" {
+  keep_attempts_undamaged()
+  with_repipe(() => {
     Exec.register("convert", Script { steps: [:read_to_end, :stdout("AB")], code: 3 })
     expect run_command("-n 2 --spool-limit 5 convert", input: "abc").stderr.contains("attempt 2")
     expect run_command("-n 2 --spool-limit 4 convert", input: "abc") == CommandResult {
@@ -221,8 +227,8 @@ test "the limit counts input and output, and reaching it exactly isn't passing i
   })
 }
 
-test "a retry that passes the limit is still checked, and streams to its end" with scenarios {
-  with_tool(() => {
+test "a retry that passes the limit is still checked, and streams to its end" {
+  with_repipe(() => {
     (second, expected, exit_code) = each(("ABCD", "ABCD", 0), ("AXCD", "AB", 123))
     Exec.register_once("convert", Script { steps: [:read_until("a"), :stdout("AB")], code: 3 })
     Exec.register_once("convert", Script { steps: [:read_to_end, :stdout(second)] })
@@ -244,8 +250,8 @@ const signal_exit_codes: List<(unix.SignalKind, Int)> = [
   (:xcpu, 152),
 ]
 
-test "a signal stops the filter, which isn't run again" with scenarios {
-  with_tool(() => {
+test "a signal stops the filter, which isn't run again" {
+  with_repipe(() => {
     (signal, exit_code) = each(signal_exit_codes)
     steps: List<exec.ScriptStep> = [:stdout("A"), :read_to_end, :stdout("B")]
     Exec.register("convert", Script { steps, ignores_signals: each(false, true) })
@@ -258,35 +264,39 @@ test "a signal stops the filter, which isn't run again" with scenarios {
 }
 
 // A filter that streams, so that input and output are spooled at the same time. It doubles each
-// byte, and its first attempt crashes after reading five.
-fn doubler(is_first: Bool) -> u8 {
-  var count = 0
-  loop {
+// byte as it comes, and crashes once it has doubled `count` of them.
+fn double(count: Int = Int.max_value()) -> u8 {
+  for _ in 0..count {
     match Stdin.read(1) {
       :ok(byte) => io.write_stdout(byte + byte) catch _ { return 1 }
       :closed => return 0
       else => return 1
     }
-
-    count += 1
-    if count == 5 and is_first { return 1 }
   }
+
+  1
 }
 
-test "a filter that streams is retried only if it crashes within the limit" with scenarios {
-  scenarios.run(main, autostart: false, other_programs: _ => doubler(Exec.calls.size == 1), () => {
+// Plays "crash3" and the like, which crash after that many bytes, "flaky", whose first attempt
+// crashes after five, and "fixed".
+fn doublers(program: Str) -> u8 {
+  if program.trim_prefix("crash").to_int() is some(count) { return double(count) }
+  if program == "flaky" and Exec.calls.size == 1 { double(5) } else { double() }
+}
+
+test "a filter that streams is retried only if it crashes within the limit" {
+  with_repipe(filters: doublers, () => {
     // The first attempt is offered 8 bytes, and writes 10.
     (limit, stdout, exit_code) = each((18, "aabbccddeeffgghh", 0), (17, "aabbccddee", 1))
-    result = run_command("--spool-limit {limit} double", input: "abcdefgh")
+    result = run_command("--spool-limit {limit} flaky", input: "abcdefgh")
     expect result.stdout == stdout and result.exit_code == exit_code
   })
 }
 
-test "whatever fails, the output is a prefix of the right one, and all of it after a success"
-    with scenarios {
-  scenarios.run(main, autostart: false, other_programs: _ => doubler(Exec.calls.size == 1), () => {
+test "whatever fails, the output is a prefix of the right one, and all of it after a success" {
+  with_repipe(filters: doublers, () => {
     limit = each("1K", "12", "20")
-    result = simulate(() => run_command("--spool-limit {limit} double", input: "abcdefgh"))
+    result = simulate(() => run_command("--spool-limit {limit} flaky", input: "abcdefgh"))
     expect "aabbccddeeffgghh".starts_with(result.stdout)
     if result.exit_code == 0 { expect result.stdout == "aabbccddeeffgghh" }
 
@@ -331,7 +341,7 @@ fn Argument.word(self) -> Text { "{@lead.text}{@folder.text}{@number.text}" }
 // Runs a filter that always crashes.
 fn expect_retries(arguments: [Argument], attempts: plans.AttemptCount) {
   run_as_written()  // What's expected depends on each byte of the arguments.
-  scenarios.run(main, autostart: false, other_programs: _ => 7, () => {
+  with_repipe(filters: _ => 7, () => {
     words = arguments.map(argument => " {argument.word()}").join("")
     result = run_command("-n {attempts} convert{words}")
     expect result.exit_code == 7
@@ -349,7 +359,7 @@ fn expect_retries(arguments: [Argument], attempts: plans.AttemptCount) {
   })
 }
 
-test "a filter is retried unless its argument names a descriptor" with scenarios {
+test "a filter is retried unless its argument names a descriptor" {
   argument = Argument { lead: each(Lead.all), folder: each(Folder.all), number: each(Number.all) }
   expect_retries([argument], 2)
 }
@@ -357,12 +367,12 @@ test "a filter is retried unless its argument names a descriptor" with scenarios
 test "whatever its other arguments, a filter that's given a descriptor runs once" (
   arguments: List<Argument>,
   attempts: plans.AttemptCount,
-) with scenarios {
+) {
   expect_retries(arguments, attempts)
 }
 
-test "a filter that's given a descriptor may still succeed" with scenarios {
-  with_tool(() => {
+test "a filter that's given a descriptor may still succeed" {
+  with_repipe(() => {
     Exec.register("convert", Script { steps: [:read_to_end, :stdout("AB")] })
     expect run_command("convert --list=/proc/self/fd/3", input: "ab") == CommandResult {
       stdout: "AB",
@@ -374,8 +384,8 @@ test "a filter that's given a descriptor may still succeed" with scenarios {
   })
 }
 
-test "a descriptor is the only reason given, even if the spool has a gap too" with scenarios {
-  with_tool(() => {
+test "a descriptor is the only reason given, even if the spool has a gap too" {
+  with_repipe(() => {
     Exec.register("convert", Script { steps: [:read_to_end], code: 7 })
     result = run_command("-l 1 convert /dev/fd/63", input: "ab")
     expect result.exit_code == 7 and result.stderr.count("retry refused") == 1
@@ -383,16 +393,16 @@ test "a descriptor is the only reason given, even if the spool has a gap too" wi
   })
 }
 
-test "the standard streams and the program's own name don't turn retries off" with scenarios {
-  scenarios.run(main, autostart: false, other_programs: _ => 7, () => {
+test "the standard streams and the program's own name don't turn retries off" {
+  with_repipe(filters: _ => 7, () => {
     result = run_command(each("convert /dev/stdin /dev/fd/1 --log=/dev/fd/2", "/dev/fd/63"))
     expect result.stderr.ends_with("giving up after 3 attempts\n")
   })
 }
 
-test "a repipe that already has a child hands the run to a fresh copy" with scenarios {
+test "a repipe that already has a child hands the run to a fresh copy" {
   run_as_written()  // The copy has to get these very arguments.
-  with_tool(() => {
+  with_repipe(() => {
     Exec.orphans = [exec.Orphan { pid: 50, is_running: each(true, false) }]
     Exec.register("/proc/self/exe", Script { code: 9 })
     expect run_command("-n 2 convert -d") == CommandResult { exit_code: 9 }
@@ -401,8 +411,8 @@ test "a repipe that already has a child hands the run to a fresh copy" with scen
   })
 }
 
-test "a filter isn't run if its processes could get away" with scenarios {
-  with_tool(() => {
+test "a filter isn't run if its processes could get away" {
+  with_repipe(() => {
     Exec.adopt_orphans.answer_next(:failed(:unsupported))
     result = run_command("convert")
     expect result.exit_code == 125 and result.stderr.contains("can't keep track")
@@ -412,9 +422,9 @@ test "a filter isn't run if its processes could get away" with scenarios {
 
 fn is_folder(path: Str) -> Bool { main_host().edit_disk(disk => disk.is_folder(path)) }
 
-test "--keep leaves a failed run's streams, and they outlast a power cut" with scenarios {
-  run_as_written()  // A damaged count of attempts would keep this filter crashing for minutes.
-  with_tool(() => {
+test "--keep leaves a failed run's streams, and they outlast a power cut" {
+  keep_attempts_undamaged()
+  with_repipe(() => {
     Exec.register("convert", Script { steps: [:read_to_end, :stdout("AB")], code: 7 })
     expect run_command("--keep job -n 1 convert", input: "abc") == CommandResult {
       exit_code: 7,
@@ -431,8 +441,8 @@ test "--keep leaves a failed run's streams, and they outlast a power cut" with s
   })
 }
 
-test "--keep leaves nothing after a success, even one that passed the limit" with scenarios {
-  with_tool(() => {
+test "--keep leaves nothing after a success, even one that passed the limit" {
+  with_repipe(() => {
     Exec.register("convert", Script { steps: [:read_to_end, :stdout("AB")] })
     result = run_command("--keep job -l {each(4, 5)} convert", input: "abc")
     expect result.exit_code == 0 and result.stdout == "AB"
@@ -440,8 +450,8 @@ test "--keep leaves nothing after a success, even one that passed the limit" wit
   })
 }
 
-test "--keep runs nothing unless it can make its folder" with scenarios {
-  with_tool(() => {
+test "--keep runs nothing unless it can make its folder" {
+  with_repipe(() => {
     scenarios.write_file("job/input", "earlier")
     for arguments in ["job", "job/input", "no/job", "new -d job"] {
       result = run_command("--keep {arguments} convert", input: "abc")
@@ -453,8 +463,8 @@ test "--keep runs nothing unless it can make its folder" with scenarios {
   })
 }
 
-test "what was kept stays when the limit is passed" with scenarios {
-  with_tool(() => {
+test "what was kept stays when the limit is passed" {
+  with_repipe(() => {
     steps: List<exec.ScriptStep> = [:read_to_end, :stdout("AB"), :sleep(1s), :stdout("CD")]
     Exec.register("convert", Script { steps, code: 7 })
     result = run_command("--keep job -l 6 convert", input: "abc")
@@ -466,8 +476,8 @@ test "what was kept stays when the limit is passed" with scenarios {
   })
 }
 
-test "a signal leaves the folder, however slow its sync" with scenarios {
-  with_tool(() => {
+test "a signal leaves the folder, however slow its sync" {
+  with_repipe(() => {
     (signal, exit_code) = each(signal_exit_codes)
     Exec.register("convert", Script { steps: [:read_to_end, :stdout("A"), :sleep(1h)] })
     process = start_command("--keep job convert", piped_input: "abc")
@@ -480,9 +490,9 @@ test "a signal leaves the folder, however slow its sync" with scenarios {
   })
 }
 
-test "however a run fails, --keep saves the rest of the input" with scenarios {
-  run_as_written()  // A damaged count of attempts would keep this filter crashing for minutes.
-  with_tool(() => {
+test "however a run fails, --keep saves the rest of the input" {
+  keep_attempts_undamaged()
+  with_repipe(() => {
     Exec.only_scripts = true
     Exec.register("crash", Script { steps: [:stdout("A")], code: 7 })
     Exec.register_once("waver", Script { steps: [:stdout("A")], code: 7 })
@@ -509,9 +519,9 @@ test "however a run fails, --keep saves the rest of the input" with scenarios {
   })
 }
 
-test "the limit, a full disk or a signal ends the saving" with scenarios {
-  run_as_written()  // A damaged count of attempts would keep this filter crashing for minutes.
-  with_tool(() => {
+test "the limit, a full disk or a signal ends the saving" {
+  keep_attempts_undamaged()
+  with_repipe(() => {
     Exec.register("convert", Script { steps: [:stdout("A")], code: 7 })
     process = start_command("--keep job -n 1 -l 6 convert")
     process.type_text("abc")
@@ -540,8 +550,8 @@ test "the limit, a full disk or a signal ends the saving" with scenarios {
   })
 }
 
-test "the saving doesn't begin after a signal, or once the limit is passed" with scenarios {
-  with_tool(() => {
+test "the saving doesn't begin after a signal, or once the limit is passed" {
+  with_repipe(() => {
     (limit, exit_code) = each((1, 7), (9, 143))
     Exec.register("convert", Script { steps: [:stdout("AB"), :sleep(1m)], code: 7 })
     process = start_command("--keep job -l {limit} convert")
@@ -559,17 +569,13 @@ fn capitals(program: Str) -> u8 {
   if program == "fixed" { 0 } else { 7 }
 }
 
-fn with_capitals(scene: fn()) {
-  scenarios.run(main, autostart: false, other_programs: capitals, scene)
-}
-
 // Leaves the folder job with the input "abc" and the output "A".
 fn keep_a_crash() {
   expect run_command("--keep job -n 1 crash", input: "abc").exit_code == 7
 }
 
-test "a resume forwards only the continuation, and counts its own attempts" with scenarios {
-  with_capitals(() => {
+test "a resume forwards only the continuation, and counts its own attempts" {
+  with_repipe(filters: capitals, () => {
     keep_a_crash()
     Exec.register_once("fixed", Script { steps: [:read_to_end, :stdout("AB")], code: 3 })
     expect run_command("--resume job -l 6 fixed", input: "unread") == CommandResult {
@@ -594,8 +600,8 @@ fn expect_refusal(arguments: Str, reason: Str) {
   expect main_host().edit_disk(disk => copy disk.files) == files
 }
 
-test "a folder that repipe didn't keep is refused" with scenarios {
-  with_capitals(() => {
+test "a folder that repipe didn't keep is refused" {
+  with_repipe(filters: capitals, () => {
     expect_refusal("cat", "job: no such file or folder")
     scenarios.write_file("job/input", "abc")
     scenarios.write_file("job/output", "")
@@ -605,8 +611,8 @@ test "a folder that repipe didn't keep is refused" with scenarios {
   })
 }
 
-test "a resume is refused past the limit, or if a file's size has changed" with scenarios {
-  with_capitals(() => {
+test "a resume is refused past the limit, or if a file's size has changed" {
+  with_repipe(filters: capitals, () => {
     keep_a_crash()
     expect_refusal("-l 3 fixed", "its 4 bytes pass the spool limit of 3 bytes")
     (name, was) = each(("input", "abc"), ("output", "A"))
@@ -626,15 +632,15 @@ test "a resume is refused past the limit, or if a file's size has changed" with 
   })
 }
 
-test "a partial input is refused" with scenarios {
-  with_capitals(() => {
+test "a partial input is refused" {
+  with_repipe(filters: capitals, () => {
     expect run_command("--keep job -l 2 crash", input: "abc").stderr.contains("(partial)")
     expect_refusal("crash", "its input is partial")
   })
 }
 
-test "a folder is refused while a run uses it, and after that run is killed" with scenarios {
-  with_capitals(() => {
+test "a folder is refused while a run uses it, and after that run is killed" {
+  with_repipe(filters: capitals, () => {
     first = each("--keep", "--resume")
     if first == "--resume" { keep_a_crash() }
     Exec.register("slow", Script { steps: [:read_to_end, :stdout("AB"), :sleep(1h)] })
@@ -650,18 +656,18 @@ test "a folder is refused while a run uses it, and after that run is killed" wit
   })
 }
 
-test "--resume can't be given with --keep or --spool-dir" with scenarios {
-  with_capitals(() => {
+test "--resume can't be given with --keep or --spool-dir" {
+  with_repipe(filters: capitals, () => {
     keep_a_crash()
     expect run_command("--resume job {each("--keep new", "-d job")} fixed").exit_code == 125
     expect Exec.calls.size == 1 and not is_folder("new")
   })
 }
 
-test "any kept run and its resumes match the model" (series: plans.Series) with scenarios {
+test "any kept run and its resumes match the model" (series: plans.Series) {
   run_as_written()  // The model is of these arguments.
   expected = series.expected()
-  with_tool(() => {
+  with_repipe(() => {
     for index, run in series.runs {
       script = Script { steps: [:read_to_end, :stdout(run.output())], code: Int(run.crashes) }
       Exec.register("convert{index}", script)
@@ -682,42 +688,49 @@ test "any kept run and its resumes match the model" (series: plans.Series) with 
   })
 }
 
-// Doubles each byte as it comes, and "crash N" does so only N times.
-fn kept_doubler(program: Str) -> u8 {
-  var left = program.trim_prefix("crash").to_int() else Int.max_value()
-  while left > 0 {
-    match Stdin.read(1) {
-      :ok(byte) => io.write_stdout(byte + byte) catch _ { return 1 }
-      :closed => return 0
-      else => return 1
-    }
+// A kept run and a resume crash after these many bytes, and two more resumes have a fixed filter.
+// One of the first three meets faults.
+fn expect_outputs_to_join(by_lines: Bool, crashes: (Int, Int), input: Str, expected: Str) {
+  with_repipe(filters: doublers, () => {
+    commands = [
+      "--keep job -n 1 crash{crashes.0}",
+      "--resume job -n 1 crash{crashes.1}",
+      "--resume job fixed",
+      "--resume job fixed",
+    ]
 
-    left -= 1
-  }
-
-  1
-}
-
-test "whatever fails in a run or a resume, no byte is forwarded twice or skipped" with scenarios {
-  scenarios.run(main, autostart: false, other_programs: kept_doubler, () => {
-    commands = ["--keep job -n 1 crash1", "--resume job -n 1 crash2", "--resume job fixed"]
     unlucky = each(0..3)
     var joined = ""
-    for index, command in commands[..] + ["--resume job fixed"] {
+    for index, command in commands {
+      arguments = "{plans.lines_option(by_lines)}{command}"
       result = if index == unlucky {
-        simulate(() => run_command(command, input: "abcd"))
+        simulate(() => run_command(arguments, input: input))
       } else {
-        run_command(command, input: "abcd")
+        run_command(arguments, input: input)
       }
 
       joined.add(result.stdout)
-      expect "aabbccdd".starts_with(joined) and result.exit_code != 123
-      if result.exit_code == 0 { expect joined == "aabbccdd" }
+      expect expected.starts_with(joined) and result.exit_code != 123
+      if result.exit_code == 0 { expect joined == expected }
+
+      // Only a success of the filter lets out its last line, though repipe may be killed after it.
+      is_cut_short = result.stderr.contains("can't write standard output")
+      may_end_in_a_line = not by_lines or joined == expected or is_cut_short
+      expect may_end_in_a_line or result.stdout == "" or result.stdout.ends_with("\n")
+
       if index < unlucky or result.stderr.ends_with(": resumable\n") {
-        expect read_file("job/input") == "abcd" and read_file("job/output") == joined
+        expect read_file("job/input") == input and read_file("job/output") == joined
       }
     }
   })
+}
+
+test "whatever fails in a run or a resume, no byte is forwarded twice or skipped" {
+  expect_outputs_to_join(by_lines: false, crashes: (1, 2), "abcd", "aabbccdd")
+}
+
+test "with --lines, the outputs of a run and its resumes also join up at newlines" {
+  expect_outputs_to_join(by_lines: true, crashes: (3, 5), "a\nb\nc", "aa\n\nbb\n\ncc")
 }
 
 // Copies its input as it comes, and "crash" then fails.
@@ -729,9 +742,9 @@ fn copier(program: Str) -> u8 {
   if program == "crash" { 7 } else { 0 }
 }
 
-test "however a kept file is cut, the stream goes on and nothing is replayed" with scenarios {
+test "however a kept file is cut, the stream goes on and nothing is replayed" {
   run_as_written()  // What's expected depends on the count of attempts.
-  scenarios.run(main, autostart: false, other_programs: copier, () => {
+  with_repipe(filters: copier, () => {
     stream = "abc"
     name = each("input", "output")
     cut_after = each(1..=stream.size)
@@ -758,8 +771,8 @@ test "however a kept file is cut, the stream goes on and nothing is replayed" wi
   })
 }
 
-test "a folder that can't be synced isn't resumable" with scenarios {
-  with_capitals(() => {
+test "a folder that can't be synced isn't resumable" {
+  with_repipe(filters: capitals, () => {
     scenarios.set_disk_fault(:error_after(each(0..4)))
     result = run_command("--keep job -n 1 crash", input: "abc")
     expect result.exit_code == 7 and result.stderr.contains("can't sync job")
@@ -769,8 +782,8 @@ test "a folder that can't be synced isn't resumable" with scenarios {
   })
 }
 
-test "a disk that fills up after the stream was saved doesn't prevent a resume" with scenarios {
-  with_capitals(() => {
+test "a disk that fills up after the stream was saved doesn't prevent a resume" {
+  with_repipe(filters: capitals, () => {
     Exec.register("slow", Script { steps: [:read_to_end, :stdout("A"), :sleep(1m)], code: 7 })
     process = start_command("--keep job -n 1 slow", piped_input: "abc")
     expect process.wait_for_exit(1s) is none
@@ -780,8 +793,8 @@ test "a disk that fills up after the stream was saved doesn't prevent a resume" 
   })
 }
 
-test "a signal around a success either leaves the folder whole, or is too late" with scenarios {
-  with_tool(() => {
+test "a signal around a success either leaves the folder whole, or is too late" {
+  with_repipe(() => {
     Exec.register("convert", Script { steps: [:read_to_end, :stdout("A"), :sleep(1s)] })
     scenarios.set_disk_fault(:slow(1s))
     process = start_command("--keep job convert", piped_input: "abc")
@@ -792,9 +805,8 @@ test "a signal around a success either leaves the folder whole, or is too late" 
   })
 }
 
-test "--lines forwards each line once it's complete, and the last one after a success"
-    with scenarios {
-  with_tool(() => {
+test "--lines forwards each line once it's complete, and the last one after a success" {
+  with_repipe(() => {
     pieces = ["a", "b\nc\nd", "e", "\n", "f"]
     steps = pieces.flat_map(piece => [exec.ScriptStep.stdout(piece), :sleep(1m)])
     Exec.register("convert", Script { steps })
@@ -809,8 +821,8 @@ test "--lines forwards each line once it's complete, and the last one after a su
   })
 }
 
-test "--lines drops a crashed attempt's half line, which the next needn't repeat" with scenarios {
-  with_tool(() => {
+test "--lines drops a crashed attempt's half line, which the next needn't repeat" {
+  with_repipe(() => {
     Exec.register_once("convert", Script { steps: [:stdout("a\nXX")], code: 3 })
     Exec.register_once("convert", Script { steps: [:stdout("a\nb\nc")] })
     expect run_command("--lines convert") == CommandResult {
@@ -823,8 +835,8 @@ test "--lines drops a crashed attempt's half line, which the next needn't repeat
   })
 }
 
-test "--lines drops half a line when a signal stops the run" with scenarios {
-  with_tool(() => {
+test "--lines drops half a line when a signal stops the run" {
+  with_repipe(() => {
     (signal, exit_code) = each(signal_exit_codes)
     Exec.register("convert", Script { steps: [:stdout("a\nb"), :sleep(1h)] })
     process = start_command("--lines convert")
@@ -835,8 +847,8 @@ test "--lines drops half a line when a signal stops the run" with scenarios {
   })
 }
 
-test "a resume with --lines has to repeat half a line that was forwarded" with scenarios {
-  with_capitals(() => {
+test "a resume with --lines has to repeat half a line that was forwarded" {
+  with_repipe(filters: capitals, () => {
     keep_a_crash()
     (text, code, exit_code, stdout) = each(
       ("X", 7, 123, ""),
@@ -853,16 +865,15 @@ test "a resume with --lines has to repeat half a line that was forwarded" with s
   })
 }
 
-test "--lines is in the help, and takes no value" with scenarios {
-  with_tool(() => {
+test "--lines is in the help, and takes no value" {
+  with_repipe(() => {
     expect run_command("--help").stdout.contains("--lines ")
     expect run_command("--lines=2 convert").exit_code == 125 and Exec.calls.is_empty()
   })
 }
 
-test "with --lines, a signal doesn't fail a run whose unfinished last line has gone out"
-    with scenarios {
-  with_capitals(() => {
+test "with --lines, a signal doesn't fail a run whose unfinished last line has gone out" {
+  with_repipe(filters: capitals, () => {
     keep_a_crash()
     Exec.register("convert", Script { steps: [:read_to_end, :stdout("AB")] })
     scenarios.set_disk_fault(:slow(10s))
@@ -871,35 +882,5 @@ test "with --lines, a signal doesn't fail a run whose unfinished last line has g
     process.signal(:term)
     expect process.wait_for_exit(5m) == 0 and process.stdout() == "B"
     expect process.stderr().ends_with("output 2 bytes: resumable\n")
-  })
-}
-
-test "whatever fails in a run or a resume with --lines, the outputs join up at newlines"
-    with scenarios {
-  scenarios.run(main, autostart: false, other_programs: kept_doubler, () => {
-    commands = ["--keep job -n 1 crash3", "--resume job -n 1 crash5", "--resume job fixed"]
-    expected = "aa\n\nbb\n\ncc"
-    unlucky = each(0..3)
-    var joined = ""
-    for index, command in commands {
-      result = if index == unlucky {
-        simulate(() => run_command("--lines {command}", input: "a\nb\nc"))
-      } else {
-        run_command("--lines {command}", input: "a\nb\nc")
-      }
-
-      joined.add(result.stdout)
-      expect expected.starts_with(joined) and result.exit_code != 123
-      if result.exit_code == 0 { expect joined == expected }
-
-      // Only a success of the filter lets out its last line, though repipe may be killed after it.
-      if joined != expected and not result.stderr.contains("can't write standard output") {
-        expect result.stdout == "" or result.stdout.ends_with("\n")
-      }
-
-      if index < unlucky or result.stderr.ends_with(": resumable\n") {
-        expect read_file("job/output") == joined
-      }
-    }
   })
 }
