@@ -11,7 +11,7 @@ late='setsid sh -c "sleep 0.5; echo late" &'
 printf 'a\nb\n' \
   | repipe sh -c "if mkdir once 2>&-; then head -c 2; exit 7; fi; cat; $leave $late" > out
 expect_code 0
-[ "$(cat out)" = $'a\nb\nlate' ]
+expect_output 'a\nb\nlate\n'
 timeout 10 sh -c 'echo > go; read line < finished' || fail "a success's leftover was killed"
 
 # A shell that becomes repipe leaves it the producer and the consumer as children. The producer's
@@ -35,11 +35,9 @@ END
 chmod +x producer pipeline
 
 run_pipeline() {
-  local code=0
   rm -rf once
-  timeout -k 5 50 ./pipeline "if mkdir once 2>&-; then echo > go; read line < ready; $1; fi; $2" \
-    2> err || code=$?
-  echo "$code" > code
+  save_code with_time_limit \
+    ./pipeline "if mkdir once 2>&-; then echo > go; read line < ready; $1; fi; $2"
   timeout 10 cat finished > /dev/null || fail "the consumer was killed"
   [ ! -e signaled ] || fail "the producer or the consumer was signaled"
 }
@@ -47,7 +45,7 @@ run_pipeline() {
 escape='setsid flock held sh -c "echo > ready; sleep 20" & read line < ready'
 run_pipeline "head -c 2; $escape; exit 1" 'echo > go; flock -n held cat; printf %s "$1"'
 expect_code 0
-[ "$(cat out)" = $'a\nb\n-\xff *' ] || fail "the output is $(cat out)"
+expect_output 'a\nb\n-\xff *'
 
 run_pipeline 'exit 1' 'exit 9'
 expect_code 9

@@ -11,8 +11,8 @@ empty() {
 expect_refused() {
   repipe --resume job cat > out
   expect_code 125
-  grep -q refused err
-  [ ! -s out ]
+  expect_match refused
+  expect_output ''
   rm -rf job once
 }
 
@@ -21,8 +21,8 @@ for rest in "seq 4 6" true; do
   { seq 3; empty job/input; $rest; } \
     | repipe --keep job sh -c 'mkdir once 2>&- && { cat > /dev/null; exit 7; }; cat' > out
   expect_code 7
-  expect_line "kept job: input 0 bytes (partial), output 0 bytes: not resumable"
-  [ ! -s out ]
+  expect_kept "input 0 bytes (partial), output 0 bytes: not resumable"
+  expect_output ''
   expect_refused
 done
 
@@ -30,13 +30,13 @@ done
 cuts_output='echo a; until [ -s job/output ]; do sleep 0.05; done; : > job/output; echo b'
 repipe --keep job sh -c "$cuts_output; exit 7" < /dev/null > out
 expect_code 7
-expect_line "kept job: input 0 bytes (whole), output 0 bytes: not resumable"
-[ "$(cat out)" = $'a\nb' ]
+expect_kept "input 0 bytes (whole), output 0 bytes: not resumable"
+expect_output 'a\nb\n'
 expect_refused
 
 repipe --keep job sh -c "$cuts_output" < /dev/null > out
 expect_code 0
-[ "$(cat out)" = $'a\nb' ]
+expect_output 'a\nb\n'
 [ ! -e job ]
 
 # A cut may come at any moment of a busy stream, even just before a write.
@@ -44,7 +44,7 @@ for _ in $(seq 100); do
   { dd if=<(yes) bs=64 count=20000 iflag=fullblock status=none & empty job/input; wait $!; } \
     | repipe --keep job -n 1 sh -c 'cat > /dev/null; exit 7'
   expect_code 7
-  grep -q '(partial)' err || fail "$(cat err)"
+  expect_match '(partial)'
   [ -z "$(tr -d 'y\n' < job/input | od -c -N 1 -An)" ] || fail "the input has gained other bytes"
   expect_refused
 done

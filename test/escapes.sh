@@ -11,8 +11,7 @@ load='timeout 10 flock held sh -c "echo > ready; cat > part; mv part committed";
 "$PROGRAM" bash -c "$load" < input 2> err &
 echo a > input
 read -r < ready
-kill $!
-wait $! || true
+signal_and_wait TERM
 flock held true
 [ ! -e committed ] || fail "a loader under timeout committed a part of the stream"
 

@@ -17,8 +17,6 @@ expect_within() {
   rm used
 }
 
-zeros() { head -c "$1" /dev/zero; }
-
 zeros 200M | repipe --lines -d . -l 1M sh -c 'cat; . ./measure' | cmp - <(zeros 200M)
 expect_code 0
 expect_within $((1 << 20))
@@ -32,7 +30,7 @@ expect_code 7
 # One that fits is dropped, and leaves its room to the next attempt.
 repipe --lines -l 4M sh -c 'echo a; head -c 3M /dev/zero; exit 7' < /dev/null > out
 expect_code 7
-echo a | cmp - out
+expect_output 'a\n'
 expect_line "attempt 3: read 0 bytes, wrote 3145730 (0 new): exited with 7"
 
 # Whatever else is on the disk, and however the lines fall, the total stays within the limit.
@@ -88,7 +86,7 @@ repipe --lines -l 4M sh -c "$passes" < silent > out
 expect_dropped $((2 << 20))
 
 # A dropped line's room, for the rest of the input.
-{ timeout 30 sh -c 'until grep -q "saving the rest" err; do sleep 0.05; done'; zeros 3M; } \
+{ within 30 'grep -q "saving the rest" err'; zeros 3M; } \
   | repipe --lines --keep job -l 4M -n 1 sh -c "$crash" > out
 expect_dropped 0
-expect_line "kept job: input $((3 << 20)) bytes (whole), output 0 bytes: resumable"
+expect_kept "input $((3 << 20)) bytes (whole), output 0 bytes: resumable"

@@ -3,54 +3,46 @@
 set -eu
 . "$(dirname "$0")/helpers.sh"
 
-expect_output() {
-  [ "$(cat out)" = "$1" ] || fail "expected the output '$1', but got: $(cat out)"
-}
-
-expect_kept() {
-  [ "$(tail -1 err)" = "repipe: kept job: $1" ] || fail "expected '$1', but got: $(cat err)"
-}
-
 printf 'a\nb\nc\n' > abc
 
 # The spool can only be in one place.
 repipe --keep job -d . cat < abc > out
 expect_code 125
-expect_output ""
-grep -q "only one" err
+expect_output ''
+expect_match "only one"
 
 # A failed run, a wrong fix, a half fix and a right one.
 repipe --keep job -n 2 sh -c 'head -c 2; exit 7' < abc > out
 expect_code 7
-expect_output a
+expect_output 'a\n'
 expect_kept "input 6 bytes (whole), output 2 bytes: resumable"
 [ "$(stat -c %a job)" = 700 ]
 
 echo x | repipe --keep job cat > out
 expect_code 125
-expect_output ""
+expect_output ''
 expect_line "can't make job: it already exists"
 
 repipe --resume job tr a-z A-Z < /dev/null > out
 expect_code 123
-expect_output ""
-grep -q "mismatch at output offset 0" err
+expect_output ''
+expect_match "mismatch at output offset 0"
 
 echo x | repipe --resume job -n 1 sh -c 'head -c 4; exit 9' > out
 expect_code 9
-expect_output b
+expect_output 'b\n'
 expect_kept "input 6 bytes (whole), output 4 bytes: resumable"
 
 echo x | { repipe --resume job -l 12 cat > out; [ "$(cat)" = x ] || fail "a resume read its input"; }
 expect_code 0
-expect_output c
+expect_output 'c\n'
 expect_kept "input 6 bytes (whole), output 6 bytes: resumable"
 rm -r job
 
 # A filter that can't start, with an input that just fits. The folder may be copied or moved.
 repipe --keep job -l 6 no-such-filter < abc > out
 expect_code 127
-expect_output ""
+expect_output ''
 expect_kept "input 6 bytes (whole), output 0 bytes: resumable"
 cp -r job copied
 mv job moved
@@ -65,7 +57,7 @@ expect_code 7
 expect_kept "input 0 bytes (partial), output 0 bytes: not resumable"
 repipe --resume job cat < abc > out
 expect_code 125
-expect_output ""
+expect_output ''
 rm -r job
 
 # The producer of a long stream gets to finish, and the two outputs join up.

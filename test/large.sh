@@ -24,5 +24,5 @@ stream $half | repipe --keep job sh -c 'head -c 200000000; exit 9' | cmp - <(str
 expect_code 9
 repipe --resume job cat | cmp - <(stream $half | tail -c +200000001)
 expect_code 0
-expect_line "kept job: input $half bytes (whole), output $half bytes: resumable"
+expect_kept "input $half bytes (whole), output $half bytes: resumable"
 rm -r job

@@ -13,5 +13,5 @@ import fcntl, os
 F_SETPIPE_SZ = 1031
 fcntl.fcntl(1, F_SETPIPE_SZ, 1 << 20)
 os.write(1, bytes(1100000))
-os._exit(3)' < /dev/null | { sleep 1; cat; } | cmp - <(head -c 1100000 /dev/zero)
+os._exit(3)' < /dev/null | { sleep 1; cat; } | cmp - <(zeros 1100000)
 expect_code 3

@@ -35,4 +35,4 @@ cat in in | cmp - out
 (ulimit -f 100; cat in | repipe sh -c 'cat; exit 9') | cmp - in
 expect_code 9
 expect_line "$refused"
-grep -q "can't write the spool" err
+expect_match "can't write the spool"

@@ -16,8 +16,6 @@ expect_small() {
   [ "$kib" -le $max_kib ] || fail "repipe took $kib KiB"
 }
 
-zeros() { head -c "$1" /dev/zero; }
-
 # A stream that's spooled, replayed and compared.
 zeros 100M | repipe -d . sh -c "cat; mkdir first 2>&- && exit 1; $measure" > /dev/null
 expect_line "attempt 2: read 104857600 bytes, wrote 104857600 (0 new): succeeded"

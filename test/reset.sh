@@ -11,8 +11,7 @@ fi
 # Runs the program on a socket that gives the bytes of the file in, and then fails. A Unix socket is
 # reset when it's closed with something unread.
 repipe_until_reset() {
-  local code=0
-  python3 -c '
+  save_code python3 -c '
 import socket, subprocess, sys
 sender, receiver = socket.socketpair()
 receiver.send(b"unread")
@@ -20,8 +19,7 @@ run = subprocess.Popen(sys.argv[1:], stdin=receiver)
 receiver.close()
 sender.sendall(open("in", "rb").read())
 sender.close()
-sys.exit(run.wait())' timeout -k 5 50 "$PROGRAM" "$@" 2> err || code=$?
-  echo "$code" > code
+sys.exit(run.wait())' timeout -k 5 50 "$PROGRAM" "$@" 2> err
 }
 
 head -c 100000 /dev/urandom > in
@@ -48,6 +46,6 @@ expect_line "attempt 1: read 100000 bytes, wrote 100000 (100000 new): succeeded"
 # What a kept run saved before the failure isn't taken for the whole input.
 for filter in cat no-such-filter; do
   repipe_until_reset --keep "job-$filter" "$filter" > /dev/null
-  grep -q "kept job-$filter: input 100000 bytes (partial), .*: not resumable" err || fail "$(cat err)"
+  expect_match "kept job-$filter: input 100000 bytes (partial), .*: not resumable"
 done
 expect_code 127

@@ -67,7 +67,7 @@ expect_code 0
 # A retry doesn't wait for a silent writer, which here goes on only once the second attempt runs.
 { echo one; read -r < go; echo two; } \
   | repipe sh -c 'if mkdir silent; then head -c 4; exit 1; fi 2>&-; echo > go; cat' > out
-[ "$(cat out)" = $'one\ntwo' ]
+expect_output 'one\ntwo\n'
 
 # A filter that closes its input and crashes later loses none of it.
 cat in | repipe sh -c 'if mkdir early 2>&-; then head -c 9; exec <&-; sleep 0.3; exit 1; fi; cat' \
@@ -84,14 +84,14 @@ repipe sh -c '
   if mkdir two 2>&-; then head -c 1; exit 7; fi
   head -c 3' < abc > out
 expect_code 123
-printf 'a\nb\n' | cmp - out
-grep -q 'attempt 3: read 3 bytes, wrote 3 (0 new): mismatch at output offset 3:' err
+expect_output 'a\nb\n'
+expect_match 'attempt 3: read 3 bytes, wrote 3 (0 new): mismatch at output offset 3:'
 
 # A mismatch far into the stream has its exact offset, and nothing follows what was forwarded.
 repipe sh -c 'if mkdir first 2>&-; then head -c 2000000; exit 1; fi; head -c 1234567; echo X; cat' \
   < <(yes abc) > out
 expect_code 123
-grep -q 'attempt 2: .*mismatch at output offset 1234567:' err || fail "$(cat err)"
+expect_match 'attempt 2: .*mismatch at output offset 1234567:'
 yes abc | head -c 2000000 | cmp - out
 
 # What a crashed filter left running is killed, even if it escaped with the pipes.

@@ -15,7 +15,7 @@ rmdir spool
 
 # Arguments reach the filter as they are, and so does standard error.
 repipe sh -c 'printf %s "$1"; echo "repipe: from the filter" >&2' sh $'-\xff *' < /dev/null > out
-[ "$(cat out)" = $'-\xff *' ]
+expect_output '-\xff *'
 expect_line "from the filter"
 
 # The report says how much the filter read, and not how much was offered to it.
@@ -29,7 +29,7 @@ expect_line "attempt 1: read 2 bytes, wrote 2 (2 new): succeeded"
 
 # Output from a process that a successful filter left running is waited for.
 repipe sh -c '(sleep 0.3; echo late) &' < /dev/null > out
-[ "$(cat out)" = late ]
+expect_output 'late\n'
 
 # A reader that goes away ends the run, and so does a full disk behind standard output.
 yes | repipe cat | head -c 10 > out

@@ -7,14 +7,10 @@ mkfifo ready silent stalled
 exec 8<> silent 9<> stalled
 ulimit -c 0
 
-# Sends a signal to the program in the background once its filter is ready, and saves its exit code.
-terminate() {
-  local code=0
+signal_when_ready() {
   read -r < ready
   sleep 0.2
-  kill "-$1" $!
-  wait $! || code=$?
-  echo "$code" > code
+  signal_and_wait "$1"
 }
 
 # The filter can clean up. A process of its that ignores SIGTERM is killed before its input ends.
@@ -36,7 +32,7 @@ expect_stopped() {
 for signal in INT TERM HUP QUIT XCPU; do
   # A background job ignores SIGINT and SIGQUIT, and under nohup it ignores SIGHUP too.
   env --default-signal "$PROGRAM" ./careful < silent 2> err &
-  terminate $signal
+  signal_when_ready $signal
   expect_stopped "SIG$signal"
   expect_code $((128 + $(kill -l $signal)))
   expect_line "attempt 1: read 0 bytes, wrote 0 (0 new): interrupted"
@@ -55,14 +51,14 @@ expect_code 125
 
 # A reader that has stalled doesn't keep the run from stopping.
 "$PROGRAM" sh -c 'echo > ready; exec yes' < silent > stalled 2> err &
-terminate TERM
+signal_when_ready TERM
 expect_code 143
-grep -q 'attempt 1: .*: interrupted$' err || fail "$(cat err)"
+expect_match 'attempt 1: .*: interrupted$'
 
 # Losing the reader of the messages doesn't interrupt the stream.
 seq 100000 > in
 { read -r < ready; cat in; } \
-  | { "$PROGRAM" -l 10 cat 2>&1 > out; echo $? > code; } \
+  | save_code "$PROGRAM" -l 10 cat 2>&1 > out \
   | { exec <&-; echo > ready; }
 expect_code 0
 cmp out in

@@ -6,7 +6,7 @@ set -eu
 stays_resumable() {
   seq 100000 | repipe --keep job -n 1 false
   timeout 1 "$PROGRAM" --resume job cat 2> err | { sleep 2; cat; } > out
-  grep -q 'attempt 1: .*: interrupted$' err || fail "$(cat err)"
+  expect_match 'attempt 1: .*: interrupted$'
   repipe --resume job cat >> out
   expect_code 0
   seq 100000 | cmp - out
@@ -14,15 +14,15 @@ stays_resumable() {
 
 long_line_is_cut_short() {
   timeout 1 "$PROGRAM" --lines sh -c 'head -c 3M /dev/zero; echo' < /dev/null 2> err | sleep 9
-  grep -q 'attempt 1: .*: interrupted$' err || fail "$(cat err)"
+  expect_match 'attempt 1: .*: interrupted$'
   ! grep -v '^repipe: ' err || fail "that message isn't repipe's"
 }
 
 # Stops a run with DIR whose reader has stalled. Takes the run's options, the size of a line, how
 # many bytes the reader takes at the signal, and when it takes the rest.
 stopped() {
-  local options=$1 code=0
-  { head -c "$2" /dev/zero | tr '\0' x; echo; } > line
+  local options=$1
+  { zeros "$2" | tr '\0' x; echo; } > line
   while [ "$(stat -c %s line)" -lt 3000000 ]; do cat line line > in; mv in line; done
   mv line in
   if [[ $options = --resume* ]]; then repipe --keep job no-such-filter < in; fi
@@ -31,9 +31,9 @@ stopped() {
   "$PROGRAM" $options sh -c 'cat > /dev/null; dd if=in bs=64K status=none; sleep 60' \
     < in > pipe 2> err &
   { head -c 1; sleep 1; kill -TERM $!; head -c "$3"; sleep "$4"; cat; } < pipe > out
-  wait $! || code=$?
-  [ $code = 143 ] || fail "exit code $code"
-  grep -q 'attempt 1: .*: interrupted$' err || fail "$(cat err)"
+  wait_for_exit
+  expect_code 143
+  expect_match 'attempt 1: .*: interrupted$'
   ! grep -v '^repipe: ' err || fail "that message isn't repipe's"
 }
 
@@ -47,7 +47,7 @@ finishes() {
 
 is_cut_short() {
   stopped "$@" 6.5
-  grep -q ': not resumable$' err || fail "$(cat err)"
+  expect_match ': not resumable$'
   repipe --resume job cat > out
   expect_code 125
 }

@@ -10,8 +10,6 @@ stall() {
   dd if=/dev/zero of="$1" bs=4096 oflag=nonblock 2> /dev/null || true
 }
 
-within() { timeout "$1" sh -c "until $2; do sleep 0.05; done" || fail "after $1 s, not yet: $2"; }
-
 # The filter is stopped while the limit's warning waits, so its child doesn't save a cut stream.
 stops_the_filter() {
   seq 1000000 \
@@ -35,11 +33,10 @@ END
 }
 
 saves_the_folder() {
-  local code=0
   stall stalled
-  seq 3 | timeout -k 20 2 "$PROGRAM" --keep job sh -c 'cat; yes warning >&2' 2> stalled > out \
-    || code=$?
-  [ $code = 124 ] || fail "repipe was still running 20 seconds after the signal"
+  seq 3 | timeout -k 20 2 "$PROGRAM" --keep job sh -c 'cat; yes warning >&2' 2> stalled > out &
+  wait_for_exit
+  [ "$(cat code)" = 124 ] || fail "repipe was still running 20 seconds after the signal"
   repipe --resume job cat >> out
   expect_code 0
   seq 3 | cmp - out
@@ -60,10 +57,10 @@ begin() {
     | (ulimit -f 100; exec timeout -k 20 40 "$PROGRAM" "$@" > /dev/null 2> err 9<&-) &
 }
 
-finish() {
-  local code=0
-  wait $! || code=$?
-  { echo "$code"; tail -n +1 job/* 2> /dev/null | cksum; } > result
+# Waits for that run, and saves its exit code and a checksum of its folder.
+save_result() {
+  wait_for_exit
+  { cat code; tail -n +1 job/* 2> /dev/null | cksum; } > result
 }
 
 # Signals a run once its filter has done something that brings a message.
@@ -73,7 +70,7 @@ signaled() {
   sleep 0.5
   kill -TERM $!
   within 4 '[ -e stopped ]'
-  finish
+  save_result
 }
 
 # Only reads a run's messages once the condition holds.
@@ -86,7 +83,7 @@ read_late() {
     exec 8< err 9<&-
     tr -d '\0' <&8 > messages
   fi
-  finish
+  save_result
   if [ -p err ]; then cat messages; else cat err; fi >> result
 }
 
