@@ -17,6 +17,40 @@ expect_within() {
   rm used
 }
 
+# Runs the program with no usable $TMPDIR, so a line that was put there, and not in the spool's
+# folder, would fail to be held.
+repipe_without_tmpdir() { TMPDIR=$PWD/missing repipe "$@"; }
+
+expect_one_warning() {
+  [ "$(grep -c "can't hold back a long line (.*): forwarding it unfinished" err)" = 1 ] \
+    || fail "expected one warning of an unfinished line, but got: $(cat err)"
+}
+
+# Lines that are too long for memory wait in the spool's folder, and leave nothing there.
+for size in 3000000 1048575 1048576 1048577 5 2500000; do
+  head -c $size /dev/urandom | tr '\n' x
+  echo
+done > whole
+{ cat whole; zeros 4000000; } > in
+
+repipe_without_tmpdir --lines --keep job sh -c 'head -c 2900000; exit 7' < in > out
+expect_code 7
+expect_output ''
+repipe_without_tmpdir --lines --resume job sh -c 'cat; exit 7' > out
+cmp out whole
+cmp job/output whole
+[ "$(ls -A job | xargs)" = "input output state" ]
+repipe_without_tmpdir --lines --resume job cat >> out
+expect_code 0
+cmp out in
+rm -r job
+
+# A disk that won't hold a long line doesn't end the stream.
+(ulimit -f 100; repipe --lines -d . cat < in) | cmp - in
+expect_code 0
+expect_one_warning
+
+# Nor does a line that's far past the limit.
 zeros 200M | repipe --lines -d . -l 1M sh -c 'cat; . ./measure' | cmp - <(zeros 200M)
 expect_code 0
 expect_within $((1 << 20))
@@ -25,13 +59,24 @@ expect_within $((1 << 20))
 repipe --lines -l 1M -n 1 sh -c 'head -c 4M /dev/zero | tr "\0" x; exit 7' < /dev/null > out
 expect_code 7
 [ "$(head -c 3 out)" = xxx ]
-[ "$(grep -c "can't hold back a long line (.*): forwarding it unfinished" err)" = 1 ]
+expect_one_warning
 
 # One that fits is dropped, and leaves its room to the next attempt.
 repipe --lines -l 4M sh -c 'echo a; head -c 3M /dev/zero; exit 7' < /dev/null > out
 expect_code 7
 expect_output 'a\n'
 expect_line "attempt 3: read 0 bytes, wrote 3145730 (0 new): exited with 7"
+
+# A dropped line doesn't use up the limit, so it doesn't cost the retry. It has to fit the limit,
+# unless it's short enough for memory.
+for sizes in "10 1048576" "2900000 2900000"; do
+  read -r limit line <<< "$sizes"
+  rm -rf once
+  repipe_without_tmpdir --lines -d . -l $limit \
+    sh -c "mkdir once 2>&- && head -c $line in && exit 1; echo a" < /dev/null > out
+  expect_code 0
+  expect_output 'a\n'
+done
 
 # Whatever else is on the disk, and however the lines fall, the total stays within the limit.
 for spool in "-d ." "--keep job"; do

@@ -1,5 +1,6 @@
 #!/bin/bash
-# --lines, with real filters that die in the middle of a line.
+# --lines, with real filters that die or are stopped in the middle of a line. How a long line is
+# held on the disk is tried by held_lines.sh.
 set -eu
 . "$(dirname "$0")/helpers.sh"
 
@@ -47,58 +48,25 @@ expect_output '3,ok\n'
 expect_kept "input 16 bytes (whole), output 10 bytes: resumable"
 rm -r job
 
-# Lines that are too long for memory wait in the spool's folder, and leave nothing there.
-for size in 3000000 1048575 1048576 1048577 5 2500000; do
-  head -c $size /dev/urandom | tr '\n' x
-  echo
-done > whole
-{ cat whole; head -c 4000000 /dev/zero; } > in
-export TMPDIR=$PWD/missing
-
-repipe --lines --keep job sh -c 'head -c 2900000; exit 7' < in > out
-expect_code 7
-expect_output ''
-repipe --lines --resume job sh -c 'cat; exit 7' > out
-cmp out whole
-cmp job/output whole
-[ "$(ls -A job | xargs)" = "input output state" ]
-repipe --lines --resume job cat >> out
-expect_code 0
-cmp out in
-
-# A dropped line doesn't use up the limit, so it doesn't cost the retry. It has to fit the limit,
-# unless it's short enough for memory.
-for sizes in "10 1048576" "2900000 2900000"; do
-  read -r limit line <<< "$sizes"
-  rm -rf once
-  repipe --lines -d . -l $limit sh -c "mkdir once 2>&- && head -c $line in && exit 1; echo a" \
-    < /dev/null > out
-  expect_code 0
-  expect_output 'a\n'
-done
-
-# A disk that won't hold a long line doesn't end the stream.
-(ulimit -f 100; repipe --lines -d . cat < in) | cmp - in
-expect_code 0
-[ "$(grep -c "can't hold back a long line (.*): forwarding it unfinished" err)" = 1 ]
-
 # A signal drops an unfinished line.
-repipe --lines -d . sh -c 'printf "a\nb"; until [ -s half ]; do sleep 0.05; done; kill $PPID; sleep 5' \
-  < /dev/null > half
+repipe --lines sh -c 'printf "a\nb"; until [ -s out ]; do sleep 0.05; done; kill $PPID; sleep 5' \
+  < /dev/null > out
 expect_code 143
-echo a | cmp - half
+expect_output 'a\n'
 expect_match 'attempt 1: .*: interrupted$'
+
+{ head -c 3000000 /dev/urandom | tr '\n' x; echo; } > in
 
 # A signal that comes while a long line is going out lets it finish.
 mkfifo pipe
-"$PROGRAM" --lines -d . sh -c 'head -n 1 in; sleep 30' < /dev/null > pipe 2> err &
+"$PROGRAM" --lines -d . sh -c 'cat in; sleep 30' < /dev/null > pipe 2> err &
 { head -c 1; kill -TERM $!; sleep 0.2; cat; } < pipe > out
 wait_for_exit
 expect_code 143
-head -n 1 in | cmp - out
+cmp in out
 
 # A reader that's too slow for that doesn't keep the run from stopping, and the write is cut short.
-"$PROGRAM" --lines --keep slow sh -c 'head -n 1 in; sleep 30' < /dev/null > pipe 2> err &
+"$PROGRAM" --lines --keep slow sh -c 'cat in; sleep 30' < /dev/null > pipe 2> err &
 {
   head -c 1
   kill -TERM $!
